@@ -1,0 +1,64 @@
+// A cloud is ten whole shares, divided among three kinds of ice crystal.
+
+pub const total_shares = 10
+
+pub type Shares = Int where 0 <= it <= total_shares
+
+pub table Kind | title: Str {
+  plates       | "Flat plates"
+  columns      | "Level columns"
+  tumbling     | "Tumbling crystals"
+}
+
+pub data Cloud { plates: Shares, columns: Shares, tumbling: Shares }
+  where plates + columns + tumbling == total_shares
+
+// Divides a row of ten shares at two places, which may come in either order. The plates are before
+// the earlier cut, and the tumbling crystals are after the later one.
+pub fn Cloud.cut_at(one: Shares, other: Shares) -> Cloud {
+  claim result.plates == min(one, other)
+  claim result.plates + result.columns == max(one, other)
+
+  (first, second) = (min(one, other), max(one, other))
+  Cloud { plates: first, columns: second - first, tumbling: total_shares - second }
+}
+
+pub fn Cloud.shares(self, kind: Kind) -> Shares {
+  match kind {
+    :plates => @plates
+    :columns => @columns
+    :tumbling => @tumbling
+  }
+}
+
+// How many shares would have to change their kind to turn this cloud into the other.
+pub fn Cloud.shares_from(self, other: Cloud) -> Int {
+  claim (result == 0) == (self == other)
+  claim result
+    == total_shares
+      - min(@plates, other.plates)
+      - min(@columns, other.columns)
+      - min(@tumbling, other.tumbling)
+
+  max(@plates - other.plates, 0)
+    + max(@columns - other.columns, 0)
+    + max(@tumbling - other.tumbling, 0)
+}
+
+pub fn Cloud.describe(self) -> Text {
+  "{@plates.with_noun("plate", "plates")}, {@columns.with_noun("column", "columns")}, {@tumbling} tumbling"
+}
+
+// Every cloud that there can be.
+pub fn all_clouds() -> List<Cloud> {
+  claim every cloud: Cloud { result.has(cloud) }
+
+  var clouds = List<Cloud>()
+  for plates in 0..=total_shares {
+    for columns in 0..=total_shares - plates {
+      clouds.push(Cloud { plates, columns, tumbling: total_shares - plates - columns })
+    }
+  }
+
+  clouds
+}

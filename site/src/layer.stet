@@ -1,0 +1,54 @@
+// A picture of the light in the sky. Halos are symmetrical, so it covers only the dome's right
+// half.
+import vectors { vec2, vec3 }
+import ./dome { Point }
+import ./optics { Color }
+
+// The dome's radius, in pixels.
+pub const width = 352
+pub const height = 2 * width
+
+// Red, green and blue for each pixel, row by row.
+pub type Layer = List<u16>
+
+// The point of the dome that's in the middle of a pixel.
+pub fn point_of(pixel: Int) -> Point {
+  vec2(F64(pixel % width) + 0.5, F64(pixel / width - width) + 0.5) / F64(width)
+}
+
+// The pixel that shows a point of the dome, or its mirror image.
+pub fn pixel_at(point: Point) -> Int {
+  column = (point.x.abs() * F64(width)).to_int_clamped(0, width - 1)
+  row = ((point.y + 1.0) * F64(width)).to_int_clamped(0, height - 1)
+  row * width + column
+}
+
+// Makes a layer from the color of each pixel. Light that's too strong to store is far past white.
+pub fn paint(color_of: fn(Int) -> Color) -> Layer {
+  var levels = Layer()
+  for pixel in 0..width * height {
+    color = color_of(pixel)
+    for level in [color.x, color.y, color.z] {
+      levels.push(u16((level + 0.5).to_int_clamped(0, 65535)))
+    }
+  }
+
+  levels
+}
+
+pub fn blank() -> List<Color> { List.filled(width * height, vec3(0.0, 0.0, 0.0)) }
+
+// Spreads each pixel's light a little way into its neighbors.
+pub fn blurred(colors: [Color]) -> List<Color> {
+  across = List.filled_by(colors.size, at => {
+    left = if at % width == 0 { at } else { at - 1 }
+    right = if at % width == width - 1 { at } else { at + 1 }
+    (colors[left] + colors[at] * 2.0 + colors[right]) / 4.0
+  })
+
+  List.filled_by(colors.size, at => {
+    above = if at < width { at } else { at - width }
+    below = if at + width >= colors.size { at } else { at + width }
+    (across[above] + across[at] * 2.0 + across[below]) / 4.0
+  })
+}

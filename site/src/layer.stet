@@ -11,6 +11,9 @@ pub const height = 2 * width
 // Red, green and blue for each pixel, row by row.
 pub type Layer = List<u16>
 
+// The highest level that's stored, which is as much as the film can show.
+pub const most = 65_535
+
 // The point of the dome that's in the middle of a pixel.
 pub fn point_of(pixel: Int) -> Point {
   vec2(F64(pixel % width) + 0.5, F64(pixel / width - width) + 0.5) / F64(width)
@@ -23,13 +26,13 @@ pub fn pixel_at(point: Point) -> Int {
   row * width + column
 }
 
-// Makes a layer from the color of each pixel. Light that's too strong to store is far past white.
+// Makes a layer from the color of each pixel.
 pub fn paint(color_of: fn(Int) -> Color) -> Layer {
   var levels = Layer()
   for pixel in 0..width * height {
     color = color_of(pixel)
     for level in [color.x, color.y, color.z] {
-      levels.push(u16((level + 0.5).to_int_clamped(0, 65535)))
+      levels.push(u16((level + 0.5).to_int_clamped(0, most)))
     }
   }
 
@@ -38,17 +41,18 @@ pub fn paint(color_of: fn(Int) -> Color) -> Layer {
 
 pub fn blank() -> List<Color> { List.filled(width * height, vec3(0.0, 0.0, 0.0)) }
 
-// Spreads each pixel's light a little way into its neighbors.
-pub fn blurred(colors: [Color]) -> List<Color> {
+// Spreads each pixel's light into those that are `reach` pixels away.
+pub fn blurred(colors: [Color], reach: Int) -> List<Color> {
   across = List.filled_by(colors.size, at => {
-    left = if at % width == 0 { at } else { at - 1 }
-    right = if at % width == width - 1 { at } else { at + 1 }
+    column = at % width
+    left = if column < reach { at } else { at - reach }
+    right = if column + reach >= width { at } else { at + reach }
     (colors[left] + colors[at] * 2.0 + colors[right]) / 4.0
   })
 
   List.filled_by(colors.size, at => {
-    above = if at < width { at } else { at - width }
-    below = if at + width >= colors.size { at } else { at + width }
+    above = if at < reach * width { at } else { at - reach * width }
+    below = if at + reach * width >= colors.size { at } else { at + reach * width }
     (across[above] + across[at] * 2.0 + across[below]) / 4.0
   })
 }

@@ -9,6 +9,12 @@ pub const sun_step = 5
 
 pub type SunHeight = Int where lowest_sun <= it <= highest_sun and it % sun_step == 0
 
+pub fn sun_heights() -> List<SunHeight> {
+  var heights = List<SunHeight>()
+  for height in lowest_sun..=highest_sun by sun_step { heights.push(height) }
+  heights
+}
+
 // A patch takes in this many degrees on every side of its middle.
 pub const patch_radius = 10
 

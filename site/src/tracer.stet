@@ -40,15 +40,25 @@ fn gather_in_pixels(kind: Kind, sun: Vector, rays: Int) -> Layer {
     if from.z > 0.0 { sums[layer.pixel_at(dome.project(from))] += color }
   })
 
-  // The blur stands for the width of the sun, which is about two pixels.
-  light = layer.blurred(layer.blurred(sums))
+  // The first blur stands for the width of the sun, which is two or three pixels.
+  sharp = layer.blurred(layer.blurred(sums, 1), 1)
+  soft = layer.blurred(layer.blurred(sharp, 2), 3)
 
   // A pixel gathers from both sides of the sun.
   area = 2.0 / F64(layer.width * layer.width)
   layer.paint(pixel => {
     steradians = area * dome.sky_per_area(dome.unproject(layer.point_of(pixel)))
-    levels(light[pixel] / caught, steradians)
+    without_grain(
+      levels(sharp[pixel] / caught, steradians),
+      levels(soft[pixel] / caught, steradians),
+    )
   })
+}
+
+// Few rays reach the faint parts of the sky, so those are taken from a softer picture.
+fn without_grain(sharp: Color, soft: Color) -> Color {
+  strength = soft.x + soft.y + soft.z
+  soft.mix(sharp, strength / (strength + 3.0 * even_level))
 }
 
 // Tumbling crystals favor no direction, so their light depends only on the angle from the sun.
@@ -59,10 +69,16 @@ fn gather_in_rings(sun: Vector, rays: Int) -> Layer {
   var sums = List.filled(ring_count, vec3(0.0, 0.0, 0.0))
   caught = scatter(:tumbling, sun, rays, (from, color) => sums[ring_of(from, sun)] += color)
 
-  layer.paint(pixel => {
-    ring = ring_of(dome.unproject(layer.point_of(pixel)), sun)
+  rings = List.filled_by(ring_count, ring => {
     levels(sums[ring] / caught, pi * F64(2 * ring + 1) * thickness * thickness)
   })
+
+  sharp = List.filled_by(layer.width * layer.height, pixel => {
+    rings[ring_of(dome.unproject(layer.point_of(pixel)), sun)]
+  })
+
+  light = layer.blurred(layer.blurred(sharp, 1), 1)
+  layer.paint(pixel => light[pixel])
 }
 
 fn ring_of(toward: Vector, sun: Vector) -> Int {

@@ -1,0 +1,6 @@
+.sun span {
+  display: flex;
+  justify-content: space-between;
+}
+
+output { color: var(--gold) }

@@ -1,0 +1,27 @@
+// Steps and questions that the page tests share.
+import test_tabs { BrowserTab, TestColor, css, open_tab, wait }
+import ./dome
+
+pub fn open_page() -> BrowserTab {
+  tab = open_tab("/")
+  wait(100ms)
+  tab
+}
+
+pub fn set_sun(tab: BrowserTab, height: Int) {
+  tab.type("Sun height", "{height}")
+  wait(100ms)
+}
+
+// Where a direction in the sky is, in pixels from the corner of the dome.
+pub fn place_of(tab: BrowserTab, bearing: F64, height: F64) -> (F64, F64) {
+  radius = tab.bounding_box(css("#dome")).width / 2.0
+  point = dome.project(dome.direction(bearing, height))
+  ((point.x + 1.0) * radius, (point.y + 1.0) * radius)
+}
+
+// How green the dome is in some direction, from 0 to 255. Blue sky is under 100.
+pub fn brightness(tab: BrowserTab, bearing: F64, height: F64) -> Int {
+  (x, y) = place_of(tab, bearing, height)
+  tab.color_at(css("#dome"), x, y).g
+}

@@ -1,0 +1,33 @@
+// Traces the sky in the background, for one height of the sun after another, and keeps them all.
+import worker
+import ./patch { SunHeight }
+import ./sky { Sky }
+import ./watch
+
+var traced = Map<SunHeight, Frozen<Sky>>()
+pub var has_failed = false
+
+// The sky at the height that the sun has been set to, once it's traced.
+pub live current = at(watch.sun)
+
+pub fn at(sun: SunHeight) -> Frozen<Sky>? { @traced.get(sun) }
+pub fn try_again() { @has_failed = false }
+
+live next =
+  patch.sun_heights().filter(sun => not @traced.has(sun)).min_by(sun => (sun - watch.sun).abs())
+
+task trace_next {
+  run while not @has_failed
+  restart on @next
+
+  sun = @next else return
+
+  // Nobody is waiting for this one yet, so the device gets a rest first.
+  if sun != watch.sun { await sleep(400ms) }
+
+  if await worker.run(() => sky.trace(sun, sky.usual_rays)) is some(done) {
+    @traced[sun] = Frozen.of(done)
+  } else {
+    @has_failed = true
+  }
+}

@@ -11,6 +11,21 @@ pub const height = 2 * width
 // Red, green and blue for each pixel, row by row.
 pub type Layer = List<u16>
 
+// The color at any point of the dome, blended from the four pixels around it.
+pub fn color_at(levels: Layer, point: Point) -> Color {
+  x = (point.x.abs() * F64(width) - 0.5).clamp(0.0, F64(width - 1))
+  y = ((point.y + 1.0) * F64(width) - 0.5).clamp(0.0, F64(height - 1))
+  (column, row) = (x.to_int_clamped(0, width - 2), y.to_int_clamped(0, height - 2))
+  at = row * width + column
+  upper = color_of(levels, at).mix(color_of(levels, at + 1), x - F64(column))
+  lower = color_of(levels, at + width).mix(color_of(levels, at + width + 1), x - F64(column))
+  upper.mix(lower, y - F64(row))
+}
+
+fn color_of(levels: Layer, pixel: Int) -> Color {
+  vec3(F64(levels[3 * pixel]), F64(levels[3 * pixel + 1]), F64(levels[3 * pixel + 2]))
+}
+
 // The highest level that's stored, which is as much as the film can show.
 pub const most = 65_535
 
@@ -27,10 +42,10 @@ pub fn pixel_at(point: Point) -> Int {
 }
 
 // Makes a layer from the color of each pixel.
-pub fn paint(color_of: fn(Int) -> Color) -> Layer {
+pub fn paint(color_for: fn(Int) -> Color, pixel_count: Size = width * height) -> Layer {
   var levels = Layer()
-  for pixel in 0..width * height {
-    color = color_of(pixel)
+  for pixel in 0..pixel_count {
+    color = color_for(pixel)
     for level in [color.x, color.y, color.z] {
       levels.push(u16((level + 0.5).to_int_clamped(0, most)))
     }

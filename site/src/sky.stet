@@ -3,10 +3,13 @@ import vectors { vec3 }
 import ./dome
 import ./film { Light }
 import ./layer { Layer }
-import ./patch { SunHeight }
+import ./meter { Glow }
+import ./patch { Patch, SunHeight, patch_count }
 import ./tracer
 
-pub data Sky { sun: SunHeight, light: Light }
+pub data Sky { sun: SunHeight, light: Light, glows: List<Glow> } where glows.size == patch_count
+
+pub fn Sky.glow(self, patch: Patch) -> Glow { @glows[patch.number()] }
 
 // How many rays the page traces for each height of the sun.
 pub const usual_rays = 3_000_000
@@ -20,7 +23,8 @@ export fn trace(sun: SunHeight, rays: Int) -> Sky {
     tumbling: tracer.trace(:tumbling, sun, rays / 5),
   }
 
-  Sky { sun, light }
+  glows = List.filled_by(patch_count, number => Glow.of(light, Patch.numbered(number)))
+  Sky { sun, light, glows }
 }
 
 // The backdrop is painted, not traced: a deep blue that pales toward the horizon, and the sun with

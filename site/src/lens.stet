@@ -1,0 +1,36 @@
+// Cuts one patch out of the sky, and turns it the right way up.
+import vectors { vec2 }
+import ./dome { Point }
+import ./film { Light }
+import ./layer { Layer }
+import ./patch { Patch }
+
+// A photograph is a square of this many pixels on a side. Only the circle inside that is shown.
+pub const size = 128
+
+pub fn crop(sky: Light, patch: Patch) -> Light {
+  points = points_of(patch)
+  Light {
+    clear: sample(sky.clear, points),
+    plates: sample(sky.plates, points),
+    columns: sample(sky.columns, points),
+    tumbling: sample(sky.tumbling, points),
+  }
+}
+
+// Where each pixel of a photograph is on the dome.
+fn points_of(patch: Patch) -> List<Point> {
+  circle = patch.circle()
+  up = patch.upward() * circle.radius
+  right = vec2(-up.y, up.x)
+  List.filled_by(size * size, pixel => {
+    circle.center + right * from_middle(pixel % size) - up * from_middle(pixel / size)
+  })
+}
+
+// How far a row or a column is from the middle, where the edges are at -1 and 1.
+fn from_middle(line: Int) -> F64 { F64(2 * line + 1 - size) / F64(size) }
+
+fn sample(levels: Layer, points: [Point]) -> Layer {
+  layer.paint(pixel => layer.color_at(levels, points[pixel]), pixel_count: points.size)
+}

@@ -1,0 +1,107 @@
+// The rules of one game. The hidden cloud is private to this file, and until it's unveiled, all
+// that gets out is a picture and a meter reading for each photograph.
+import ./cloud { Cloud }
+import ./film { Pixels }
+import ./lens
+import ./meter { Glow }
+import ./patch { Patch, SunHeight }
+import ./sky { Sky }
+
+pub const exposures = 6
+
+// `reading` is what the meter said of the hidden cloud, and `glow` gives any other cloud's.
+pub data Photo { sun: SunHeight, patch: Patch, glow: Glow, reading: Int }
+
+pub fn Photo.fits(self, cloud: Cloud) -> Bool { @glow.reading(cloud) == @reading }
+
+// One patch of sky, as each of the two clouds shows it.
+pub data Prints { hidden: Pixels, test: Pixels }
+
+pub type Refusal = unveiled | no_film | sun_has_passed | already_taken
+
+pub type Game {
+  hidden: Cloud,
+  pub readonly test_cloud: Cloud,
+  pub readonly photos: List<Photo> = [],
+  pub readonly is_unveiled: Bool = false,
+}
+  claim @photos.size <= exposures
+  // The sun never goes back down, and no exposure is spent on a photograph that's been taken.
+  claim every later in 0..@photos.size {
+    every earlier in 0..later {
+      (a, b) = (@photos[earlier], @photos[later])
+      a.sun < b.sun or (a.sun == b.sun and a.patch != b.patch)
+    }
+  }
+  // The meter never misleads. The right answer agrees with every reading.
+  claim every photo in @photos { photo.fits(@hidden) }
+
+pub fn Game.new(hidden: Cloud) -> Game {
+  claim result.hidden == hidden and result.photos.is_empty() and not result.is_unveiled
+
+  Game { hidden, test_cloud: Cloud { plates: 3, columns: 3, tumbling: 4 } }
+}
+
+pub fn Game.exposures_left(self) -> Int { exposures - @photos.size }
+
+// Why this photograph can't be taken, or none if it can.
+pub fn Game.refusal(self, sun: SunHeight, patch: Patch) -> Refusal? {
+  if @is_unveiled { return :unveiled }
+  if @exposures_left() == 0 { return :no_film }
+  if @photos.any(photo => photo.sun > sun) { return :sun_has_passed }
+  if @photos.any(photo => photo.sun == sun and photo.patch == patch) { return :already_taken }
+  none
+}
+
+// `glow` is the sky's, at that patch and that height of the sun.
+pub fn Game.photograph(edit self, sun: SunHeight, patch: Patch, glow: Glow) {
+  spec is_new = every photo in old @photos {
+    photo.sun < sun or (photo.sun == sun and photo.patch != patch)
+  }
+
+  spec is_allowed = is_new and old @photos.size < 6 and not old @is_unveiled
+  spec taken = Photo { sun, patch, glow, reading: glow.reading(old @hidden) }
+  claim @photos == if is_allowed { old @photos + [taken] } else { old @photos }
+  claim identical(self, Game { ..old self, photos: @photos })
+
+  if @refusal(sun, patch) is not none { return }
+  @photos.push(Photo { sun, patch, glow, reading: glow.reading(@hidden) })
+}
+
+// Nobody can change their answer once they've seen the right one.
+pub fn Game.mix(edit self, cloud: Cloud) {
+  claim @test_cloud == if old @is_unveiled { old @test_cloud } else { cloud }
+  claim identical(self, Game { ..old self, test_cloud: @test_cloud })
+
+  if not @is_unveiled { @test_cloud = cloud }
+}
+
+pub fn Game.unveil(edit self) {
+  claim identical(self, Game { ..old self, is_unveiled: true })
+
+  @is_unveiled = true
+}
+
+pub fn Game.answer(self) -> Cloud? {
+  claim result == if @is_unveiled { some(@hidden) } else { none }
+
+  if @is_unveiled { @hidden } else { none }
+}
+
+// Develops a photograph for both clouds. There are no prints of one that wasn't taken, or from a
+// sky that has the sun at another height.
+pub fn Game.prints(self, index: Size, sky: Sky) -> Prints? {
+  claim (result is not none) == (index < @photos.size and @photos[index].sun == sky.sun)
+  claim if result is some(prints) {
+    light = lens.crop(sky.light, @photos[index].patch)
+    prints.hidden == light.develop(@hidden) and prints.test == light.develop(@test_cloud)
+  }
+
+  // The right answer never looks wrong.
+  claim if result is some(prints) and @test_cloud == @hidden { prints.test == prints.hidden }
+
+  photo = try @photos.get(index)
+  if photo.sun != sky.sun { return none }
+  light = lens.crop(sky.light, photo.patch)
+  Prints { hidden: light.develop(@hidden), test: light.develop(@test_cloud) }
+}

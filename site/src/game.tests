@@ -1,0 +1,52 @@
+const secret = Cloud { plates: 6, columns: 1, tumbling: 3 }
+const plates_only = Glow { plates: 200, columns: 0, tumbling: 0 }
+
+fn at(bearing: Int) -> Patch { Patch { bearing, height: 20 } }
+
+test "a photograph has the hidden cloud's reading, and not the test cloud's" {
+  var game = Game(secret)
+  game.photograph(20, at(24), plates_only)
+  expect game.photos.map(photo => photo.reading) == [3]
+  expect game.photos[0].fits(secret) and not game.photos[0].fits(game.test_cloud)
+}
+
+test "there are six exposures" {
+  var game = Game(secret)
+  for shot in 0..7 { game.photograph(20, at(2 * shot), plates_only) }
+  expect game.photos.map(photo => photo.patch.bearing) == [0, 2, 4, 6, 8, 10]
+  expect game.exposures_left() == 0 and game.refusal(65, at(90)) == :no_film
+}
+
+test "the sun may stay or climb, and a patch can be taken again only once it has climbed" {
+  var game = Game(secret)
+  game.photograph(30, at(0), plates_only)
+  expect game.refusal(25, at(10)) == :sun_has_passed
+  expect game.refusal(30, at(0)) == :already_taken
+  expect game.refusal(30, at(10)) is none and game.refusal(35, at(0)) is none
+}
+
+test "unveiling gives the answer, and ends the game" {
+  var game = Game(secret)
+  game.mix(Cloud.cut_at(5, 7))
+  expect game.answer() is none
+
+  game.unveil()
+  game.mix(secret)
+  expect game.answer() == secret and game.test_cloud == Cloud.cut_at(5, 7)
+  expect game.refusal(20, at(0)) == :unveiled
+}
+
+test "the two prints are the same only when the clouds are" {
+  traced = sky.trace(20, 20_000)
+  var game = Game(secret)
+  expect game.prints(0, traced) is none
+  game.photograph(20, at(24), traced.glow(at(24)))
+  game.photograph(25, at(24), traced.glow(at(24)))
+  expect game.prints(1, traced) is none
+
+  for mixture in cloud.all_clouds() {
+    game.mix(mixture)
+    prints = game.prints(0, traced) else panic("the photograph was taken")
+    expect (prints.test == prints.hidden) == (mixture == secret)
+  }
+}

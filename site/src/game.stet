@@ -68,6 +68,18 @@ pub fn Game.photograph(edit self, sun: SunHeight, patch: Patch, glow: Glow) {
   @photos.push(Photo { sun, patch, glow, reading: glow.reading(@hidden) })
 }
 
+// The leading candidates are the mixtures that agree with every meter reading so far.
+pub fn Game.candidates(self) -> List<Cloud> {
+  claim every mixture: Cloud {
+    result.has(mixture) == @photos.all(photo => photo.fits(mixture))
+  }
+
+  // The right answer is never ruled out.
+  claim result.has(@hidden)
+
+  cloud.all_clouds().filter(mixture => @photos.all(photo => photo.fits(mixture)))
+}
+
 // Nobody can change their answer once they've seen the right one.
 pub fn Game.mix(edit self, cloud: Cloud) {
   claim @test_cloud == if old @is_unveiled { old @test_cloud } else { cloud }

@@ -14,7 +14,7 @@
   --match: #8fe3ae;
 }
 
-html, body { background: var(--night) }
+html, body, main { background: var(--night) }
 
 main {
   display: grid;

@@ -1,6 +1,26 @@
-.sun span {
+label { gap: 0.15rem }
+
+.setting {
   display: flex;
   justify-content: space-between;
+  font-weight: 500;
 }
 
-output { color: var(--gold) }
+output {
+  padding: 0;
+  color: var(--gold);
+}
+
+.buttons {
+  display: flex;
+  gap: 0.5rem;
+}
+
+.primary { flex: 1 }
+
+/* There's room for two lines, so that the controls below don't jump. */
+#advice {
+  min-height: 2lh;
+  color: var(--muted-foreground);
+  font-size: 0.8rem;
+}

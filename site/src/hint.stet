@@ -38,6 +38,7 @@ pub fn best_patch(candidates: [Cloud], sky: Sky) -> Patch? {
   for number in 0..patch_count {
     invariant every earlier in 0..number { difference(candidates, sky.glows[earlier]) <= most }
     invariant most == 0 or most == difference(candidates, sky.glows[best])
+
     gap = difference(candidates, sky.glows[number])
     if gap > most { (best, most) = (number, gap) }
   }

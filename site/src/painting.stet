@@ -1,7 +1,10 @@
 // Puts developed pictures on a canvas.
 import browser
+import math { tau }
 import ./film { Pixels }
 import ./layer
+import ./lens
+import ./patch { Patch }
 
 pub type Side = left | right
 
@@ -20,5 +23,20 @@ pub fn draw_half(pen: CanvasRenderingContext2D, half: OffscreenCanvas, side: Sid
   pen.translate(layer.width, 0)
   if side == :left { pen.scale(-1, 1) }
   pen.draw_image(half, 0, 0)
+  pen.restore()
+}
+
+// Lays a photograph on the dome, just where it was cut from.
+pub fn draw_print(pen: CanvasRenderingContext2D, print: Pixels, patch: Patch) {
+  (circle, up) = (patch.circle(), patch.upward())
+  pen.save()
+  pen.scale(layer.width, layer.width)
+  pen.translate(circle.center.x + 1.0, circle.center.y + 1.0)
+  pen.rotate(up.x.atan2(-up.y))
+  pen.scale(circle.radius, circle.radius)
+  pen.begin_path()
+  pen.arc(0, 0, 1, 0, tau)
+  pen.clip()
+  pen.draw_image(image_of(print, lens.size), -1, -1, 2, 2)
   pen.restore()
 }

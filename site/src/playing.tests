@@ -20,6 +20,20 @@ pub fn place_of(tab: BrowserTab, bearing: F64, height: F64) -> (F64, F64) {
   ((point.x + 1.0) * radius, (point.y + 1.0) * radius)
 }
 
+pub fn aim(tab: BrowserTab, bearing: F64, height: F64) {
+  (x, y) = place_of(tab, bearing, height)
+  tab.point_at(css("#dome"), x, y)
+  tab.pointer_down()
+  tab.pointer_up()
+}
+
+pub fn shoot(tab: BrowserTab, bearing: F64, height: F64) {
+  aim(tab, bearing, height)
+  tab.click("Take photograph")
+}
+
+pub fn text_of(tab: BrowserTab, selector: Str) -> Text { tab.texts(css(selector)).join(" | ") }
+
 // How green the dome is in some direction, from 0 to 255. Blue sky is under 100.
 pub fn brightness(tab: BrowserTab, bearing: F64, height: F64) -> Int {
   (x, y) = place_of(tab, bearing, height)

@@ -3,7 +3,8 @@
   aspect-ratio: 1;
   border-radius: 50%;
   background: radial-gradient(circle at 50% 80%, #2b4a7c, #14254a 70%);
-  box-shadow: 0 0 0 1px #ffffff24, 0 0 5rem #4d7fd02e;
+  cursor: crosshair;
+  user-select: none;
 }
 
 canvas {

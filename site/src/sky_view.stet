@@ -1,25 +1,68 @@
-// The dome of the sky, in the middle of the page.
+// The dome in the middle of the page. It shows the test cloud's sky, with the photographs of the
+// hidden cloud laid over it.
 import browser
+import vectors { vec2 }
+import ./chart { Border, Chart, Viewfinder }
 import ./layer
 import ./painting { Side }
+import ./patch { Patch }
 import ./skies
 import ./watch
 
 pub view SkyView() {
-  task paint {
-    restart on skies.current?.sun, watch.test_cloud
+  var is_dragging = false
+
+  task repaint {
+    restart on skies.current?.sun, watch.game
 
     await next_draw()
-    sky = skies.current else return
-    pen = document.element("canvas#dome").get_context("2d") else return
-    half = painting.image_of(sky.light.develop(watch.test_cloud), layer.width)
-    for side in Side.all { painting.draw_half(pen, half, side) }
+    paint(document.element("canvas#dome").get_context("2d") else return)
   }
 
-  <div class="dome" class.waiting={skies.current is none}>
+  // A finger aims by a tap, so that it can still scroll the page.
+  <div
+    class="dome"
+    class.waiting={skies.current is none}
+    role="application"
+    aria-label="The sky. The arrow keys aim, and Enter takes a photograph."
+    tabindex="0"
+    on.click={aim(event)}
+    on.pointerdown={@is_dragging = event.button == 0 and not event.touch}
+    on.pointermove={if @is_dragging { aim(event) }}
+    on.pointerup={@is_dragging = false}
+    on.pointercancel={@is_dragging = false}
+    on.keydown.left.prevent={watch.aim_at(watch.aim.turned(-1, 0))}
+    on.keydown.right.prevent={watch.aim_at(watch.aim.turned(1, 0))}
+    on.keydown.up.prevent={watch.aim_at(watch.aim.turned(0, 1))}
+    on.keydown.down.prevent={watch.aim_at(watch.aim.turned(0, -1))}
+    on.keydown.enter={watch.photograph()}
+  >
     <canvas id="dome" width={layer.height} height={layer.height}></canvas>
+    <Chart>
+      for index, photo in watch.game.photos key index {
+        if photo.sun == watch.sun { <Border patch={photo.patch} number={index + 1}/> }
+      }
+      <Viewfinder patch={watch.aim}/>
+    </Chart>
     if skies.current is none { <Progress/> }
   </div>
+}
+
+fn aim(event: PointerEvent) {
+  point = vec2(event.x, event.y) * (2.0 / event.width) - vec2(1.0, 1.0)
+  watch.aim_at(Patch.near(point))
+}
+
+fn paint(pen: CanvasRenderingContext2D) {
+  sky = skies.current else return
+  half = painting.image_of(sky.light.develop(watch.game.test_cloud), layer.width)
+  for side in Side.all { painting.draw_half(pen, half, side) }
+
+  for index, photo in watch.game.photos {
+    if photo.sun == sky.sun and watch.prints[index] is some(prints) {
+      painting.draw_print(pen, prints.hidden, photo.patch)
+    }
+  }
 }
 
 view Progress() {

@@ -1,8 +1,32 @@
 // The state of the page, and what the player can do to it.
-import ./cloud { Cloud }
-import ./patch { SunHeight }
+import ./cloud
+import ./game { Game }
+import ./patch { Patch, SunHeight }
+import ./skies
 
-pub var sun: SunHeight = 20
-pub var test_cloud = Cloud.cut_at(3, 6)
+const first_sun = 20
+const first_aim = Patch { bearing: 24, height: 20 }
+
+pub var game = new_game()
+pub var sun: SunHeight = first_sun
+pub var aim = first_aim
+
+pub live refusal = @game.refusal(@sun, @aim)
+
+// Each photograph's prints, which are none until its sky has been traced.
+pub live prints = List.filled_by(@game.photos.size, index => {
+  @game.prints(index, (try skies.at(@game.photos[index].sun)).value)
+})
+
+fn new_game() -> Game {
+  clouds = cloud.all_clouds()
+  Game(clouds[Random.below(clouds.size)])
+}
 
 pub fn move_sun(height: Int) { @sun = SunHeight.of(height) else return }
+pub fn aim_at(patch: Patch) { @aim = patch }
+
+pub fn photograph() {
+  sky = skies.current else return
+  @game.photograph(sky.sun, @aim, sky.glow(@aim))
+}

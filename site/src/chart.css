@@ -1,0 +1,46 @@
+.chart {
+  position: absolute;
+  inset: 0;
+  width: 100%;
+  height: 100%;
+  overflow: visible;
+  fill: none;
+  pointer-events: none;
+}
+
+text {
+  text-anchor: middle;
+  dominant-baseline: central;
+}
+
+.trees { fill: var(--night) }
+
+.grid {
+  stroke: #ffffff26;
+  stroke-dasharray: 1 5;
+}
+
+.place {
+  fill: #b9c8e6a6;
+  font-size: 11px;
+  letter-spacing: 0.05em;
+}
+
+.viewfinder {
+  stroke: var(--gold);
+  stroke-width: 2;
+  filter: drop-shadow(0 0 2px #000a);
+}
+
+.border {
+  stroke: #ffffff8c;
+  stroke-width: 1;
+}
+
+.tag { fill: #f2f6ff }
+
+.number {
+  fill: var(--night);
+  font-size: 13px;
+  font-weight: 700;
+}

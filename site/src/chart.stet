@@ -1,0 +1,73 @@
+// The lines and marks that are drawn over the sky.
+import math { tau }
+import random
+import vectors { vec2 }
+import ./dome { Circle, Point }
+import ./patch { Patch }
+
+// The dome's radius, in the drawing's units.
+const scale = 350.0
+
+pub view Chart(children: view()) {
+  <svg class="chart" viewBox="{-scale} {-scale} {2.0 * scale} {2.0 * scale}" aria-hidden="true">
+    <path class="trees" fill-rule="evenodd" d={treeline}/>
+    <Ring class="grid" circle={dome.ring_around(dome.direction(0.0, 90.0), 30.0)}/>
+    <Ring class="grid" circle={dome.ring_around(dome.direction(0.0, 90.0), 60.0)}/>
+    <Note at={dome.project(dome.direction(0.0, 90.0))} class="place">"overhead"</Note>
+    <Note at={dome.project(dome.direction(-135.0, 30.0))} class="place">"30°"</Note>
+    <Note at={dome.project(dome.direction(-135.0, 60.0))} class="place">"60°"</Note>
+    <Note at={vec2(0.0, -1.03)} class="place">"horizon behind you"</Note>
+    <Note at={vec2(0.0, 1.035)} class="place">"horizon ahead"</Note>
+    children()
+  </svg>
+}
+
+// The camera's frame.
+pub view Viewfinder(patch: Patch) {
+  circle = patch.circle()
+  reach = circle.radius * scale
+
+  <g class="viewfinder" transform="translate({circle.center.x * scale} {circle.center.y * scale})">
+    <circle r={reach}/>
+    <path d="M {-reach} 0 h -9 M {reach} 0 h 9 M 0 {-reach} v -9 M 0 {reach} v 9"/>
+  </g>
+}
+
+// The edge of a photograph that lies on the dome, with its number.
+pub view Border(patch: Patch, number: Int) {
+  circle = patch.circle()
+  corner = circle.center + vec2(0.7, -0.7) * circle.radius
+
+  <Ring class="border" circle={circle}/>
+  <Ring class="tag" circle={Circle { center: corner, radius: 0.028 }}/>
+  <Note at={corner} class="number">"{number}"</Note>
+}
+
+view Ring(circle: Circle, ...circle) {
+  <circle cx={circle.center.x * scale} cy={circle.center.y * scale} r={circle.radius * scale} .../>
+}
+
+view Note(at: Point, children: view(), ...text) {
+  <text x={at.x * scale} y={at.y * scale} ...>children()</text>
+}
+
+// A ring of spruces along the horizon, with their tops toward the middle.
+const treeline = trees(260)
+
+fn trees(count: Int) -> Text {
+  outside = scale + 1.5
+  var rng = random.new(1)
+  var path = "M {outside} 0 A 1 1 0 0 0 {-outside} 0 A 1 1 0 0 0 {outside} 0 M {scale - 3.0} 0"
+  for tree in 0..count {
+    grove = (F64(tree) * 0.13).sin() * (F64(tree) * 0.047).cos()
+    height = 4.0 + 9.0 * rng.float() * grove.abs() + 3.0 * rng.float()
+    path.add(line_to((F64(tree) + 0.5) / F64(count), scale - height))
+    path.add(line_to(F64(tree + 1) / F64(count), scale - 3.0))
+  }
+
+  path
+}
+
+fn line_to(turns: F64, radius: F64) -> Text {
+  " L {(radius * (tau * turns).cos()).to_fixed(1)} {(radius * (tau * turns).sin()).to_fixed(1)}"
+}

@@ -1,5 +1,7 @@
 // A cloud is ten whole shares, divided among three kinds of ice crystal.
 
+import json { Json }
+
 pub const total_shares = 10
 
 pub type Shares = Int where 0 <= it <= total_shares
@@ -12,6 +14,8 @@ pub table Kind | title: Str {
 
 pub data Cloud { plates: Shares, columns: Shares, tumbling: Shares }
   where plates + columns + tumbling == total_shares
+
+pub Cloud is Json
 
 // Divides a row of ten shares at two places, which may come in either order. The plates are before
 // the earlier cut, and the tumbling crystals are after the later one.

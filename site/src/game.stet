@@ -1,5 +1,6 @@
 // The rules of one game. The hidden cloud is private to this file, and until it's unveiled, all
 // that gets out is a picture and a meter reading for each photograph.
+import json { Json }
 import ./cloud { Cloud }
 import ./film { Pixels }
 import ./lens
@@ -11,6 +12,7 @@ pub const exposures = 6
 
 // `reading` is what the meter said of the hidden cloud, and `glow` gives any other cloud's.
 pub data Photo { sun: SunHeight, patch: Patch, glow: Glow, reading: Int }
+pub Photo is Json
 
 pub fn Photo.fits(self, cloud: Cloud) -> Bool { @glow.reading(cloud) == @reading }
 
@@ -27,6 +29,7 @@ pub type Game {
 }
   claim @photos.size <= exposures
   // The sun never goes back down, and no exposure is spent on a photograph that's been taken.
+  // allow(slow-guard): there are at most six photographs.
   claim every later in 0..@photos.size {
     every earlier in 0..later {
       (a, b) = (@photos[earlier], @photos[later])
@@ -35,6 +38,8 @@ pub type Game {
   }
   // The meter never misleads. The right answer agrees with every reading.
   claim every photo in @photos { photo.fits(@hidden) }
+
+pub Game is Json
 
 pub fn Game.new(hidden: Cloud) -> Game {
   claim result.hidden == hidden and result.photos.is_empty() and not result.is_unveiled

@@ -1,4 +1,5 @@
 // The camera's light meter, which says roughly how much halo light there is in a patch.
+import json { Json }
 import vectors { vec2 }
 import ./cloud { Cloud }
 import ./film { Light }
@@ -16,6 +17,7 @@ const spots = 20
 
 // What one share of each kind adds to a patch, as the average of red, green and blue together.
 pub data Glow { plates: u32, columns: u32, tumbling: u32 }
+pub Glow is Json
 
 pub fn Glow.of(light: Light, patch: Patch) -> Glow {
   circle = patch.circle()

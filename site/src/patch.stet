@@ -1,4 +1,5 @@
 // Where the camera can point, and when.
+import json { Json }
 import ./dome { Circle, Point }
 import ./optics { Vector }
 
@@ -27,6 +28,8 @@ pub data Patch { bearing: Int, height: Int }
     and patch_radius <= height <= 90
     and bearing % aim_step == 0
     and height % aim_step == 0
+
+pub Patch is Json
 
 // The patch whose middle is closest to a point of the dome.
 pub fn Patch.near(point: Point) -> Patch {

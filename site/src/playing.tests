@@ -1,11 +1,26 @@
 // Steps and questions that the page tests share.
-import test_tabs { BrowserTab, TestColor, css, open_tab, wait }
+import json
+import test_tabs { BrowserTab, open_blank_tab, TestColor, css, open_tab, wait }
 import ./dome
 
 pub fn open_page() -> BrowserTab {
   tab = open_tab("/")
   wait(100ms)
   tab
+}
+
+// Opens a new game whose hidden cloud has these shares.
+pub fn open_game(plates: Int, columns: Int, tumbling: Int) -> BrowserTab {
+  tab = open_blank_tab()
+  tab.store(:local, "game", saved_game(plates, columns, tumbling))
+  tab.visit("/")
+  wait(100ms)
+  tab
+}
+
+pub fn saved_game(plates: Int, columns: Int, tumbling: Int) -> Text {
+  hidden = json.fill(`{"plates": ?, "columns": ?, "tumbling": ?}`, plates, columns, tumbling)
+  `{"test_cloud": {"plates": 3, "columns": 3, "tumbling": 4}, "hidden": ` + hidden + `}`
 }
 
 pub fn set_sun(tab: BrowserTab, height: Int) {

@@ -10,7 +10,7 @@ import ./skies
 import ./watch
 
 pub view SkyView() {
-  var is_dragging = false
+  var is_pressed = false
 
   task repaint {
     restart on skies.current?.sun, watch.game
@@ -19,18 +19,27 @@ pub view SkyView() {
     paint(document.element("canvas#dome").get_context("2d") else return)
   }
 
-  // A finger aims by a tap, so that it can still scroll the page.
+  // A finger aims only when it's lifted, so that it can still scroll the page.
+  fn follow(event: PointerEvent) {
+    if @is_pressed and not event.touch { aim(event) }
+  }
+
   <div
     class="dome"
     class.waiting={skies.current is none}
     role="application"
     aria-label="The sky. The arrow keys aim, and Enter takes a photograph."
     tabindex="0"
-    on.click={aim(event)}
-    on.pointerdown={@is_dragging = event.button == 0 and not event.touch}
-    on.pointermove={if @is_dragging { aim(event) }}
-    on.pointerup={@is_dragging = false}
-    on.pointercancel={@is_dragging = false}
+    on.pointerdown={
+      @is_pressed = event.button == 0
+      follow(event)
+    }
+    on.pointermove={follow(event)}
+    on.pointerup={
+      if @is_pressed { aim(event) }
+      @is_pressed = false
+    }
+    on.pointercancel={@is_pressed = false}
     on.keydown.left.prevent={watch.aim_at(watch.aim.turned(-1, 0))}
     on.keydown.right.prevent={watch.aim_at(watch.aim.turned(1, 0))}
     on.keydown.up.prevent={watch.aim_at(watch.aim.turned(0, 1))}

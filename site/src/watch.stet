@@ -1,4 +1,5 @@
 // The state of the page, and what the player can do to it.
+import storage
 import ./cloud
 import ./game { Game }
 import ./patch { Patch, SunHeight }
@@ -7,8 +8,12 @@ import ./skies
 const first_sun = 20
 const first_aim = Patch { bearing: 24, height: 20 }
 
-pub var game = new_game()
-pub var sun: SunHeight = first_sun
+// The game is saved at every change, so a reload neither loses it nor gives the exposures back.
+var first_game = new_game()
+live saved = storage.slot("game", @first_game)
+pub live game = @saved.value
+
+pub var sun: SunHeight = @game.photos.last()?.sun else first_sun
 pub var aim = first_aim
 
 pub live refusal = @game.refusal(@sun, @aim)
@@ -28,5 +33,6 @@ pub fn aim_at(patch: Patch) { @aim = patch }
 
 pub fn photograph() {
   sky = skies.current else return
-  @game.photograph(sky.sun, @aim, sky.glow(@aim))
+  (height, patch, glow) = (sky.sun, @aim, sky.glow(@aim))
+  @saved.change(game => game.photograph(height, patch, glow))
 }

@@ -39,6 +39,10 @@ h2 {
 
 p { margin: 0 }
 
+.kind-plates { color: var(--plates) }
+.kind-columns { color: var(--columns) }
+.kind-tumbling { color: var(--tumbling) }
+
 .controls {
   display: grid;
   gap: 0.75rem;

@@ -1,6 +1,7 @@
 // A game in which the player photographs patches of sky, and works out the ice that made its halos.
 import site
 import ./camera { Camera }
+import ./mixer { Mixer }
 import ./sky_view { SkyView }
 
 const config = site.Config { base: "./", wasm: ["site/src/sky"] }
@@ -10,6 +11,7 @@ view Page() {
     <div class="controls">
       <header><h1>"Read the Ice Halos"</h1></header>
       <Camera/>
+      <Mixer/>
     </div>
     <div class="stage"><SkyView/></div>
   </main>

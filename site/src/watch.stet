@@ -1,6 +1,6 @@
 // The state of the page, and what the player can do to it.
 import storage
-import ./cloud
+import ./cloud { Cloud }
 import ./game { Game }
 import ./patch { Patch, SunHeight }
 import ./skies
@@ -36,3 +36,5 @@ pub fn photograph() {
   (height, patch, glow) = (sky.sun, @aim, sky.glow(@aim))
   @saved.change(game => game.photograph(height, patch, glow))
 }
+
+pub fn mix(mixture: Cloud) { @saved.change(game => game.mix(mixture)) }

@@ -1,0 +1,24 @@
+.divider { accent-color: var(--columns) }
+
+/* The thumbs' inner edges then line up with the gaps between crystals. */
+.row-of-shares { margin: 0 16px }
+
+.kinds {
+  display: flex;
+  justify-content: space-between;
+  margin: 0;
+  padding: 0;
+  list-style: none;
+}
+
+li {
+  display: grid;
+  margin: 0;
+  justify-items: center;
+  font-size: 0.8rem;
+}
+
+b {
+  font-size: 1.35rem;
+  line-height: 1.1;
+}

@@ -1,0 +1,27 @@
+svg {
+  display: block;
+  width: 100%;
+  cursor: pointer;
+  touch-action: none;
+  user-select: none;
+}
+
+text {
+  fill: currentColor;
+  font-size: 11px;
+}
+
+.dot {
+  --level-part: calc(100% * var(--column-shares) / max(10 - var(--plate-shares), 1));
+  fill: color-mix(
+    in srgb,
+    var(--plates) calc(10% * var(--plate-shares)),
+    color-mix(in srgb, var(--columns) var(--level-part), var(--tumbling))
+  );
+}
+
+.chosen {
+  fill: none;
+  stroke: white;
+  stroke-width: 2;
+}

@@ -1,5 +1,6 @@
 // A game in which the player photographs patches of sky, and works out the ice that made its halos.
 import site
+import ./album { Album }
 import ./camera { Camera }
 import ./mixer { Mixer }
 import ./sky_view { SkyView }
@@ -14,5 +15,6 @@ view Page() {
       <Mixer/>
     </div>
     <div class="stage"><SkyView/></div>
+    <div class="controls"><Album/></div>
   </main>
 }

@@ -23,6 +23,7 @@ pub view Crystal(kind: Kind, place: Int = 0) {
 // A cloud's ten shares in a row, with a crystal for each.
 pub view ShareRow(cloud: Cloud) {
   kinds = Kind.all.flat_map(kind => List.filled(cloud.shares(kind), kind))
+
   <div class="shares" role="img" aria-label={cloud.describe()}>
     for place, kind in kinds key place { <Crystal kind={kind} place={place}/> }
   </div>

@@ -8,6 +8,11 @@ import ./patch { Patch }
 
 pub type Side = left | right
 
+pub fn pen_of(id: HtmlName) -> CanvasRenderingContext2D {
+  canvas = document.element("#{id}").as<HTMLCanvasElement>() else panic("that isn't a canvas")
+  canvas.get_context("2d") else panic("a canvas of ours has no other kind of context")
+}
+
 // Makes an image that can be turned, scaled and clipped as it's drawn.
 pub fn image_of(pixels: Pixels, width: Int) -> OffscreenCanvas {
   data = ImageData(Uint8ClampedArray(pixels), width)

@@ -28,6 +28,12 @@ pub fn set_sun(tab: BrowserTab, height: Int) {
   wait(100ms)
 }
 
+pub fn mix(tab: BrowserTab, plates: Int, columns: Int) {
+  tab.type("Plates", "0")
+  tab.type("Plates and columns", "{plates + columns}")
+  tab.type("Plates", "{plates}")
+}
+
 // Where a direction in the sky is, in pixels from the corner of the dome.
 pub fn place_of(tab: BrowserTab, bearing: F64, height: F64) -> (F64, F64) {
   radius = tab.bounding_box(css("#dome")).width / 2.0

@@ -13,8 +13,14 @@ pub live current = at(watch.sun)
 pub fn at(sun: SunHeight) -> Frozen<Sky>? { @traced.get(sun) }
 pub fn try_again() { @has_failed = false }
 
-live next =
-  patch.sun_heights().filter(sun => not @traced.has(sun)).min_by(sun => (sun - watch.sun).abs())
+fn is_on_screen(sun: SunHeight) -> Bool {
+  sun == watch.sun or watch.game.photos.any(photo => photo.sun == sun)
+}
+
+live untraced = patch.sun_heights().filter(sun => not @traced.has(sun))
+
+// What's on the screen comes first, and then the heights that the sun is nearest to.
+live next = @untraced.min_by(sun => (not is_on_screen(sun), (sun - watch.sun).abs()))
 
 task trace_next {
   run while not @has_failed
@@ -23,7 +29,7 @@ task trace_next {
   sun = @next else return
 
   // Nobody is waiting for this one yet, so the device gets a rest first.
-  if sun != watch.sun { await sleep(400ms) }
+  if not is_on_screen(sun) { await sleep(400ms) }
 
   if await worker.run(() => sky.trace(sun, sky.usual_rays)) is some(done) {
     @traced[sun] = Frozen.of(done)

@@ -16,7 +16,7 @@ pub view SkyView() {
     restart on skies.current?.sun, watch.game
 
     await next_draw()
-    paint(document.element("canvas#dome").get_context("2d") else return)
+    paint(painting.pen_of("dome"))
   }
 
   // A finger aims only when it's lifted, so that it can still scroll the page.

@@ -1,8 +1,8 @@
 // A map of all 66 mixtures. Each corner is a cloud of just one kind.
+import vectors { vec2 }
 import ./cloud { Cloud, Kind }
 import ./dome { Point }
 import ./watch
-import vectors { vec2 }
 
 const width = 280.0
 const height = 176.0
@@ -31,6 +31,7 @@ pub view Triangle() {
   var is_pressed = false
 
   chosen = place_of(watch.game.test_cloud)
+
   <svg
     id="mixtures"
     viewBox="0 0 {width} {height}"
@@ -55,6 +56,7 @@ pub view Triangle() {
 // The style sheet blends a dot's color from its shares.
 view Dot(mixture: Cloud) {
   place = place_of(mixture)
+
   <circle
     class="dot"
     cx={place.x}

@@ -1,7 +1,7 @@
 // The state of the page, and what the player can do to it.
 import storage
 import ./cloud { Cloud }
-import ./game { Game }
+import ./game { Game, Photo }
 import ./patch { Patch, SunHeight }
 import ./skies
 
@@ -38,3 +38,6 @@ pub fn photograph() {
 }
 
 pub fn mix(mixture: Cloud) { @saved.change(game => game.mix(mixture)) }
+
+// Sets the sun and the camera as they were for a photograph, so that it shows on the dome.
+pub fn look_back(photo: Photo) { (@sun, @aim) = (photo.sun, photo.patch) }

@@ -1,0 +1,111 @@
+.album {
+  --print: clamp(3.75rem, (100dvh - 15.5rem) / 6 - 0.5rem, 5rem);
+  gap: 0.25rem;
+  padding-inline: 0.5rem;
+}
+
+h2 {
+  display: flex;
+  align-items: baseline;
+  justify-content: space-between;
+  padding-inline: 0.5rem;
+}
+
+small {
+  color: var(--muted-foreground);
+  font-size: 0.75rem;
+  font-weight: 400;
+  line-height: 1.25;
+}
+
+ol, li {
+  margin: 0;
+  padding: 0;
+  list-style: none;
+}
+
+.headings, .exposure {
+  display: grid;
+  grid-template-columns: var(--print) var(--print) 1fr;
+  align-items: center;
+  gap: 0.3rem;
+  padding: 0.25rem 0.4rem;
+}
+
+.headings {
+  padding-block: 0;
+  color: var(--muted-foreground);
+  font-size: 0.75rem;
+  text-align: center;
+}
+
+.exposure {
+  position: relative;
+  width: 100%;
+  border-radius: 0.5rem;
+}
+
+button:hover { background: #ffffff0f }
+
+.tag {
+  position: absolute;
+  z-index: 1;
+  top: 0.25rem;
+  left: 0.3rem;
+  width: 1.15rem;
+  border-radius: 50%;
+  background: #f2f6ff;
+  color: var(--night);
+  font-size: 0.75rem;
+  font-weight: 700;
+  line-height: 1.15rem;
+  text-align: center;
+}
+
+.print {
+  display: grid;
+  place-content: center;
+  width: var(--print);
+  height: var(--print);
+  border-radius: 50%;
+}
+
+canvas { background: var(--night) }
+
+.unused .print {
+  border: 1px dashed #ffffff30;
+  color: var(--muted-foreground);
+}
+
+.notes, .unused small {
+  display: grid;
+  gap: 0.1rem;
+  padding-left: 0.3rem;
+  text-align: left;
+}
+
+.meter {
+  display: grid;
+  grid-template-columns: 2.6rem repeat(8, 1fr);
+  align-items: center;
+  gap: 2px;
+}
+
+i {
+  height: 0.6rem;
+  border-radius: 1px;
+  background: #ffffff1a;
+}
+
+.lit { background: #dce8ff }
+.when { color: var(--foreground) }
+.verdict { color: var(--gold) }
+.verdict.agrees { color: var(--match) }
+
+@media (prefers-reduced-motion: no-preference) {
+  canvas { animation: develop 0.9s ease-out }
+}
+
+@keyframes develop {
+  from { filter: brightness(4) blur(3px) }
+}

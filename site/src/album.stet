@@ -1,0 +1,91 @@
+// The six exposures, each beside the same patch as the test cloud would show it.
+import browser
+import ./film { Pixels }
+import ./game { Photo, exposures }
+import ./lens
+import ./meter
+import ./painting
+import ./watch
+
+pub view Album() {
+  <section class="panel album" aria-label="Photographs">
+    <h2>
+      "Photographs" <small id="film">"{watch.game.exposures_left()} of {exposures} left"</small>
+    </h2>
+    <div class="headings" aria-hidden="true">
+      <span>"Hidden"</span>
+      <span>"Test"</span>
+      <span>"Light meter"</span>
+    </div>
+    <ol>
+      for index in 0..exposures {
+        <li>
+          if watch.game.photos.get(index) is some(photo) {
+            <Exposure index={index} photo={photo}/>
+          } else {
+            <Unused index={index}/>
+          }
+        </li>
+      }
+    </ol>
+  </section>
+}
+
+view Exposure(index: Size, photo: Photo) {
+  live test_reading = photo.glow.reading(watch.game.test_cloud)
+  live prints = watch.prints.get(index) else none
+
+  <button class="plain exposure" title="Show this on the sky" on.click={watch.look_back(photo)}>
+    <span class="tag">"{index + 1}"</span>
+    <Print id="hidden-{index + 1}" pixels={@prints?.hidden}/>
+    <Print id="test-{index + 1}" pixels={@prints?.test}/>
+    <span class="notes">
+      <small class="when">"Sun at {photo.sun}°"</small>
+      <Meter label="Hidden" reading={photo.reading}/>
+      <Meter label="Test" reading={@test_reading}/>
+      <small class="verdict" class.agrees={@test_reading == photo.reading}>
+        {verdict(@test_reading - photo.reading)}
+      </small>
+    </span>
+  </button>
+}
+
+fn verdict(extra_bars: Int) -> Str {
+  if extra_bars > 0 {
+    "Test is too bright"
+  } else if extra_bars < 0 {
+    "Test is too dim"
+  } else {
+    "Meters agree"
+  }
+}
+
+view Print(id: HtmlName, pixels: Pixels?) {
+  task repaint {
+    restart on pixels
+
+    await next_draw()
+    print = pixels else return
+    pen = painting.pen_of(id)
+    pen.draw_image(painting.image_of(print, lens.size), 0, 0)
+  }
+
+  <canvas id={id} class="print" width={lens.size} height={lens.size}></canvas>
+}
+
+view Meter(label: Str, reading: Int) {
+  <span class="meter" role="img" aria-label="{label}: {reading} of {meter.bar_count} bars">
+    <small>{label}</small>
+    for bar in 0..meter.bar_count { <i class.lit={bar < reading}></i> }
+  </span>
+}
+
+view Unused(index: Size) {
+  <div class="exposure unused">
+    <span class="print">"{index + 1}"</span>
+    <span class="print"></span>
+    if index == 0 {
+      <small>"Your first photograph will show here, beside your test cloud."</small>
+    }
+  </div>
+}

@@ -109,3 +109,8 @@ i {
 @keyframes develop {
   from { filter: brightness(4) blur(3px) }
 }
+
+#candidates {
+  font-size: 0.85rem;
+  text-align: center;
+}

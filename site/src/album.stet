@@ -28,7 +28,13 @@ pub view Album() {
         </li>
       }
     </ol>
+    <p id="candidates">{candidates_text(watch.candidates.size)}</p>
   </section>
+}
+
+fn candidates_text(count: Int) -> Text {
+  if watch.game.photos.is_empty() { return "It could be any of {count} mixtures." }
+  "{count.with_noun("mixture fits", "mixtures fit")} the meter readings."
 }
 
 view Exposure(index: Size, photo: Photo) {

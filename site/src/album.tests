@@ -33,8 +33,8 @@ test "the two prints differ until the test cloud is right, and then are exactly 
   expect stripe(tab, "test-1") == hidden and stripe(tab, "hidden-1") == hidden
 }
 
-// In this patch a share of columns gives about 3,500, one of tumbling crystals 1,100, and one of
-// plates next to nothing. So the hidden cloud gives 26,700, and the first test cloud 14,900.
+// In this patch a share of columns gives 3,340, one of tumbling crystals 1,171, and one of plates
+// nothing. So the hidden cloud gives 25,722, and the first test cloud 14,704.
 test "the meters give each cloud's reading, and say which way the test cloud is out" {
   tab = open_game(1, 7, 2)
   shoot(tab, 0.0, 44.0)

@@ -24,3 +24,5 @@ output {
   color: var(--muted-foreground);
   font-size: 0.8rem;
 }
+
+.hint { color: var(--match) }

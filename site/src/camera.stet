@@ -19,9 +19,30 @@ pub view Camera() {
         <Icon name={icons.camera}/>
         "Take photograph"
       </button>
+      <button
+        disabled={watch.refusal is some(:sun_has_passed) or skies.current is none}
+        on.click={watch.ask_for_hint()}
+      >
+        <Icon name={icons.lightbulb}/>
+        "Hint"
+      </button>
     </div>
-    <p id="advice" role="status">{advice(watch.refusal)}</p>
+    <p id="advice" role="status">
+      if watch.is_hinting and watch.refusal is none | some(:no_film) and skies.current is not none {
+        <span class="hint">{hint_text(watch.candidates.size)}</span>
+      } else {
+        {advice(watch.refusal)}
+      }
+    </p>
   </section>
+}
+
+fn hint_text(count: Int) -> Text {
+  if count == 1 { return "Only one mixture fits every reading. It's lit in the triangle." }
+  lit = "The {count} leading mixtures are lit in the triangle."
+  if watch.game.exposures_left() == 0 { return "{lit} Let your eyes choose." }
+  if watch.hinted_patch is none { return "{lit} No patch parts them at this height." }
+  "{lit} They differ most in the green ring."
 }
 
 fn advice(refusal: Refusal?) -> Text {

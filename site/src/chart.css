@@ -44,3 +44,10 @@ text {
   font-size: 13px;
   font-weight: 700;
 }
+
+.hint {
+  stroke: var(--match);
+  stroke-width: 3;
+  stroke-dasharray: 7 5;
+  filter: drop-shadow(0 0 2px #000a);
+}

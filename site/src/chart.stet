@@ -33,6 +33,11 @@ pub view Viewfinder(patch: Patch) {
   </g>
 }
 
+pub view HintRing(patch: Patch) {
+  circle = patch.circle()
+  <Ring class="hint" circle={Circle { ..circle, radius: circle.radius + 0.014 }}/>
+}
+
 // The edge of a photograph that lies on the dome, with its number.
 pub view Border(patch: Patch, number: Int) {
   circle = patch.circle()

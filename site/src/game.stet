@@ -26,6 +26,8 @@ pub type Game {
   pub readonly test_cloud: Cloud,
   pub readonly photos: List<Photo> = [],
   pub readonly is_unveiled: Bool = false,
+  // How many photographs had been taken when each hint was asked for.
+  pub readonly hints: List<Int> = [],
 }
   claim @photos.size <= exposures
   // The sun never goes back down, and no exposure is spent on a photograph that's been taken.
@@ -83,6 +85,15 @@ pub fn Game.candidates(self) -> List<Cloud> {
   claim result.has(@hidden)
 
   cloud.all_clouds().filter(mixture => @photos.all(photo => photo.fits(mixture)))
+}
+
+// A hint lasts until the next photograph.
+pub fn Game.is_hinting(self) -> Bool { not @is_unveiled and @hints.has(@photos.size) }
+
+pub fn Game.ask_for_hint(edit self) {
+  claim identical(self, Game { ..old self, hints: @hints })
+
+  if not @is_unveiled and not @is_hinting() { @hints.push(@photos.size) }
 }
 
 // Nobody can change their answer once they've seen the right one.

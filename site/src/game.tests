@@ -50,3 +50,12 @@ test "the two prints are the same only when the clouds are" {
     expect (prints.test == prints.hidden) == (mixture == secret)
   }
 }
+
+test "a hint is counted once, and lasts until the next photograph" {
+  var game = Game(secret)
+  game.ask_for_hint()
+  game.ask_for_hint()
+  expect game.is_hinting() and game.hints.size == 1
+  game.photograph(20, at(24), plates_only)
+  expect not game.is_hinting()
+}

@@ -34,6 +34,21 @@ pub fn mix(tab: BrowserTab, plates: Int, columns: Int) {
   tab.type("Plates", "{plates}")
 }
 
+// The mixtures that are lit in the triangle, as their plates and columns.
+pub fn lit_mixtures(tab: BrowserTab) -> List<(Int, Int)> {
+  var lit = List<(Int, Int)>()
+  for plates in 0..=10 {
+    for columns in 0..=10 - plates {
+      (x, y) = (232.0 - 18.4 * F64(plates) - 9.2 * F64(columns), 164.0 - 15.2 * F64(columns))
+      if tab.count(css(".dot:not(.ruled-out)[cx='{x.round_to(1)}'][cy='{y.round_to(1)}']")) == 1 {
+        lit.push((plates, columns))
+      }
+    }
+  }
+
+  lit
+}
+
 // Where a direction in the sky is, in pixels from the corner of the dome.
 pub fn place_of(tab: BrowserTab, bearing: F64, height: F64) -> (F64, F64) {
   radius = tab.bounding_box(css("#dome")).width / 2.0

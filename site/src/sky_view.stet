@@ -2,7 +2,7 @@
 // hidden cloud laid over it.
 import browser
 import vectors { vec2 }
-import ./chart { Border, Chart, Viewfinder }
+import ./chart { Border, Chart, HintRing, Viewfinder }
 import ./layer
 import ./painting { Side }
 import ./patch { Patch }
@@ -51,6 +51,7 @@ pub view SkyView() {
       for index, photo in watch.game.photos key index {
         if photo.sun == watch.sun { <Border patch={photo.patch} number={index + 1}/> }
       }
+      if watch.hinted_patch is some(patch) { <HintRing patch={patch}/> }
       <Viewfinder patch={watch.aim}/>
     </Chart>
     if skies.current is none { <Progress/> }

@@ -12,6 +12,7 @@ text {
 }
 
 .dot {
+  transition: opacity 0.4s;
   --level-part: calc(100% * var(--column-shares) / max(10 - var(--plate-shares), 1));
   fill: color-mix(
     in srgb,
@@ -19,6 +20,8 @@ text {
     color-mix(in srgb, var(--columns) var(--level-part), var(--tumbling))
   );
 }
+
+.ruled-out { opacity: 0.14 }
 
 .chosen {
   fill: none;

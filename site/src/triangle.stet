@@ -59,6 +59,7 @@ view Dot(mixture: Cloud) {
 
   <circle
     class="dot"
+    class.ruled-out={watch.is_hinting and not watch.candidates.has(mixture)}
     cx={place.x}
     cy={place.y}
     r="4"

@@ -2,6 +2,7 @@
 import storage
 import ./cloud { Cloud }
 import ./game { Game, Photo }
+import ./hint
 import ./patch { Patch, SunHeight }
 import ./skies
 
@@ -17,6 +18,19 @@ pub var sun: SunHeight = @game.photos.last()?.sun else first_sun
 pub var aim = first_aim
 
 pub live refusal = @game.refusal(@sun, @aim)
+
+pub live candidates = @game.candidates()
+pub live is_hinting = @game.is_hinting()
+
+// Whether some patch could be photographed at this height of the sun.
+live is_open = @refusal is none | some(:already_taken)
+
+// While a hint lasts, it follows the sun.
+pub live hinted_patch = if @is_hinting and @is_open and skies.current is some(sky) {
+  hint.best_patch(@candidates, sky.value)
+} else {
+  none
+}
 
 // Each photograph's prints, which are none until its sky has been traced.
 pub live prints = List.filled_by(@game.photos.size, index => {
@@ -35,6 +49,11 @@ pub fn photograph() {
   sky = skies.current else return
   (height, patch, glow) = (sky.sun, @aim, sky.glow(@aim))
   @saved.change(game => game.photograph(height, patch, glow))
+}
+
+pub fn ask_for_hint() {
+  @saved.change(game => game.ask_for_hint())
+  @aim = @hinted_patch else return
 }
 
 pub fn mix(mixture: Cloud) { @saved.change(game => game.mix(mixture)) }

@@ -49,6 +49,7 @@ p { margin: 0 }
 }
 
 .stage {
+  position: relative;
   align-self: center;
   justify-self: center;
   width: min(100%, 100dvh - 6rem);

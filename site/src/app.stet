@@ -1,7 +1,10 @@
 // A game in which the player photographs patches of sky, and works out the ice that made its halos.
 import site
+import widgets/dialog
+import ./watch
 import ./album { Album }
 import ./camera { Camera }
+import ./ending
 import ./mixer { Mixer }
 import ./sky_view { SkyView }
 
@@ -11,10 +14,19 @@ view Page() {
   <main class="dark">
     <div class="controls">
       <header><h1>"Read the Ice Halos"</h1></header>
-      <Camera/>
-      <Mixer/>
+      if watch.game.answer() is some(answer) {
+        <ending.Result answer={answer}/>
+        <ending.Explorer/>
+      } else {
+        <Camera/>
+        <Mixer/>
+      }
     </div>
     <div class="stage"><SkyView/></div>
-    <div class="controls"><Album/></div>
+    <div class="controls">
+      <Album/>
+      if not watch.game.is_unveiled { <ending.UnveilButton/> }
+    </div>
+    <dialog.ConfirmDialog/>
   </main>
 }

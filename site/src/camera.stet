@@ -38,7 +38,10 @@ pub view Camera() {
 }
 
 fn hint_text(count: Int) -> Text {
-  if count == 1 { return "Only one mixture fits every reading. It's lit in the triangle." }
+  if count == 1 {
+    return "Only one mixture fits every reading. It's lit in the triangle."
+  }
+
   lit = "The {count} leading mixtures are lit in the triangle."
   if watch.game.exposures_left() == 0 { return "{lit} Let your eyes choose." }
   if watch.hinted_patch is none { return "{lit} No patch parts them at this height." }
@@ -56,7 +59,7 @@ fn advice(refusal: Refusal?) -> Text {
   }
 }
 
-view SunSlider() {
+pub view SunSlider() {
   <label>
     <span class="setting">"Sun height" <output>"{watch.sun}°"</output></span>
     <input

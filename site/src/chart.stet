@@ -35,6 +35,7 @@ pub view Viewfinder(patch: Patch) {
 
 pub view HintRing(patch: Patch) {
   circle = patch.circle()
+
   <Ring class="hint" circle={Circle { ..circle, radius: circle.radius + 0.014 }}/>
 }
 

@@ -6,8 +6,6 @@ import ./layer
 import ./lens
 import ./patch { Patch }
 
-pub type Side = left | right
-
 pub fn pen_of(id: HtmlName) -> CanvasRenderingContext2D {
   canvas = document.element("#{id}").as<HTMLCanvasElement>() else panic("that isn't a canvas")
   canvas.get_context("2d") else panic("a canvas of ours has no other kind of context")
@@ -23,12 +21,14 @@ pub fn image_of(pixels: Pixels, width: Int) -> OffscreenCanvas {
 }
 
 // A picture of the sky has only its right half, so the left is that in a mirror.
-pub fn draw_half(pen: CanvasRenderingContext2D, half: OffscreenCanvas, side: Side) {
-  pen.save()
-  pen.translate(layer.width, 0)
-  if side == :left { pen.scale(-1, 1) }
-  pen.draw_image(half, 0, 0)
-  pen.restore()
+pub fn draw_sky(pen: CanvasRenderingContext2D, half: Pixels) {
+  image = image_of(half, layer.width)
+  for side in [1, -1] {
+    pen.set_transform(side, 0, 0, 1, layer.width, 0)
+    pen.draw_image(image, 0, 0)
+  }
+
+  pen.reset_transform()
 }
 
 // Lays a photograph on the dome, just where it was cut from.

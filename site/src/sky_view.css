@@ -24,3 +24,44 @@ canvas {
   justify-items: center;
   gap: 0.75rem;
 }
+
+.unveiled { cursor: default }
+
+#unveiled {
+  position: absolute;
+  inset: 0;
+}
+
+#unveiled.shows-halves { clip-path: inset(0 50% 0 0) }
+#unveiled.shows-test { clip-path: inset(0 100% 0 0) }
+
+.seam {
+  position: absolute;
+  inset: 0 50%;
+  border-left: 1px dashed #ffffff59;
+}
+
+@media (prefers-reduced-motion: no-preference) {
+  #unveiled {
+    clip-path: inset(0);
+    transition: clip-path 0.6s, opacity 0.3s;
+    animation: unveil 2.2s ease-in;
+  }
+}
+
+@keyframes unveil {
+  from { clip-path: circle(0 at 50% var(--sun)); filter: brightness(2.2) }
+  to { clip-path: circle(100% at 50% var(--sun)) }
+}
+
+.captions {
+  position: absolute;
+  inset: -1rem 0 auto;
+  display: flex;
+  justify-content: space-between;
+}
+
+.captions p { display: grid }
+.captions p + p { text-align: right }
+.captions b { font: 1.1rem var(--font-heading) }
+.captions small { color: var(--muted-foreground) }

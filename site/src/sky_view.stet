@@ -1,10 +1,11 @@
 // The dome in the middle of the page. It shows the test cloud's sky, with the photographs of the
 // hidden cloud laid over it.
-import browser
 import vectors { vec2 }
 import ./chart { Border, Chart, HintRing, Viewfinder }
+import ./cloud { Cloud }
+import ./dome
 import ./layer
-import ./painting { Side }
+import ./painting
 import ./patch { Patch }
 import ./skies
 import ./watch
@@ -16,7 +17,7 @@ pub view SkyView() {
     restart on skies.current?.sun, watch.game
 
     await next_draw()
-    paint(painting.pen_of("dome"))
+    paint_test_sky()
   }
 
   // A finger aims only when it's lifted, so that it can still scroll the page.
@@ -24,9 +25,11 @@ pub view SkyView() {
     if @is_pressed and not event.touch { aim(event) }
   }
 
+  <Captions/>
   <div
     class="dome"
     class.waiting={skies.current is none}
+    class.unveiled={watch.game.is_unveiled}
     role="application"
     aria-label="The sky. The arrow keys aim, and Enter takes a photograph."
     tabindex="0"
@@ -47,12 +50,13 @@ pub view SkyView() {
     on.keydown.enter={watch.photograph()}
   >
     <canvas id="dome" width={layer.height} height={layer.height}></canvas>
+    if watch.game.answer() is some(answer) { <Unveiled answer={answer}/> }
     <Chart>
       for index, photo in watch.game.photos key index {
         if photo.sun == watch.sun { <Border patch={photo.patch} number={index + 1}/> }
       }
       if watch.hinted_patch is some(patch) { <HintRing patch={patch}/> }
-      <Viewfinder patch={watch.aim}/>
+      if not watch.game.is_unveiled { <Viewfinder patch={watch.aim}/> }
     </Chart>
     if skies.current is none { <Progress/> }
   </div>
@@ -63,16 +67,55 @@ fn aim(event: PointerEvent) {
   watch.aim_at(Patch.near(point))
 }
 
-fn paint(pen: CanvasRenderingContext2D) {
+fn paint_test_sky() {
   sky = skies.current else return
-  half = painting.image_of(sky.light.develop(watch.game.test_cloud), layer.width)
-  for side in Side.all { painting.draw_half(pen, half, side) }
+  pen = painting.pen_of("dome")
+  painting.draw_sky(pen, sky.light.develop(watch.game.test_cloud))
+  if watch.game.is_unveiled { return }
 
   for index, photo in watch.game.photos {
     if photo.sun == sky.sun and watch.prints[index] is some(prints) {
       painting.draw_print(pen, prints.hidden, photo.patch)
     }
   }
+}
+
+// The hidden cloud's whole sky lies over the test cloud's. The style sheet opens it out from the
+// sun.
+view Unveiled(answer: Cloud) {
+  task repaint {
+    restart on skies.current?.sun, answer
+
+    await next_draw()
+    sky = skies.current else return
+    painting.draw_sky(painting.pen_of("unveiled"), sky.light.develop(answer))
+  }
+
+  sun = dome.project(dome.direction(0.0, F64(watch.sun)))
+
+  <canvas
+    id="unveiled"
+    class="shows-{watch.showing.name}"
+    style.--sun="{(sun.y + 1.0) * 50.0}%"
+    width={layer.height}
+    height={layer.height}
+  ></canvas>
+  if watch.showing == :halves { <div class="seam"></div> }
+}
+
+// Says whose sky this is.
+view Captions() {
+  <div class="captions">
+    if not watch.game.is_unveiled {
+      <p><b>"Your test cloud"</b> <small>"as it would light the whole sky"</small></p>
+      if watch.game.photos.any(photo => photo.sun == watch.sun) {
+        <p><b>"The hidden cloud"</b> <small>"shows in the circles"</small></p>
+      }
+    } else {
+      if watch.showing != :test { <p><b>"The hidden cloud"</b></p> }
+      if watch.showing != :hidden { <p><b>"Your test cloud"</b></p> }
+    }
+  </div>
 }
 
 view Progress() {

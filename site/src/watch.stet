@@ -17,6 +17,15 @@ pub live game = @saved.value
 pub var sun: SunHeight = @game.photos.last()?.sun else first_sun
 pub var aim = first_aim
 
+// Which sky the dome shows, once the hidden one is unveiled.
+pub table Showing | label: Str {
+  hidden          | "Hidden"
+  halves          | "Half and half"
+  test            | "Test"
+}
+
+pub var showing = Showing.hidden
+
 pub live refusal = @game.refusal(@sun, @aim)
 
 pub live candidates = @game.candidates()
@@ -60,3 +69,15 @@ pub fn mix(mixture: Cloud) { @saved.change(game => game.mix(mixture)) }
 
 // Sets the sun and the camera as they were for a photograph, so that it shows on the dome.
 pub fn look_back(photo: Photo) { (@sun, @aim) = (photo.sun, photo.patch) }
+
+pub fn unveil() {
+  @saved.change(game => game.unveil())
+  @showing = :hidden
+}
+
+pub fn show(choice: Showing) { @showing = choice }
+
+pub fn start_again() {
+  @saved.set(new_game())
+  (@sun, @aim) = (first_sun, first_aim)
+}

@@ -1,0 +1,30 @@
+.unveil {
+  min-height: 2.5rem;
+  border: 1px solid var(--gold);
+  background: none;
+  color: var(--gold);
+}
+
+.unveil:hover { background: #f3c9691f }
+
+#result {
+  gap: 0.9rem;
+  outline: none;
+}
+
+#result h2 { font: 1.5rem var(--font-heading) }
+.exact { color: var(--match) }
+
+figure { margin: 0 }
+
+figcaption {
+  display: flex;
+  justify-content: space-between;
+  margin: 0 0 0.2rem;
+  font-size: 0.85rem;
+}
+
+b { color: var(--foreground) }
+
+.segmented { width: 100% }
+.segmented button { flex: auto }

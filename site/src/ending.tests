@@ -1,0 +1,85 @@
+import test_tabs { BrowserTab, css, wait }
+import ./playing { brightness, mix, open_game, place_of, set_sun, shoot, text_of }
+
+with test_tabs
+
+const unveil_button = "Give my answer and unveil the sky"
+
+fn unveiled_brightness(tab: BrowserTab, bearing: F64, height: F64) -> Int {
+  (x, y) = place_of(tab, bearing, height)
+  tab.color_at(css("#unveiled"), x, y).g
+}
+
+test "the right answer wins, and its sky is the hidden one" {
+  tab = open_game(1, 7, 2)
+  tab.click("Hint")
+  tab.click("Hint")
+  tab.click("Take photograph")
+  shoot(tab, 0.0, 44.0)
+  mix(tab, 1, 7)
+  expect tab.count(css("#unveiled")) == 0
+
+  tab.click(unveil_button)
+  expect text_of(tab, "#result h2") == "You read it exactly" and tab.is_focused(css("#result"))
+  expect text_of(tab, "#score") == "10 of 10 shares right, with 2 photographs and 1 hint."
+  for (bearing, height) in [(0.0, 43.0), (-25.0, 20.0), (120.0, 20.0), (0.0, 66.0)] {
+    expect unveiled_brightness(tab, bearing, height) == brightness(tab, bearing, height)
+  }
+}
+
+test "an answer that a meter contradicts is asked about first, and can be taken back" {
+  tab = open_game(10, 0, 0)
+  shoot(tab, 0.0, 44.0)
+  tab.click(unveil_button)
+  expect tab.is_visible("The meters disagree in 1 photograph. Your test cloud will be your answer.")
+  tab.click("Keep looking")
+  expect tab.count(css("#result")) == 0
+
+  mix(tab, 6, 3)
+  tab.click(unveil_button)
+  tab.click("Unveil it")
+  expect text_of(tab, "#score") == "6 of 10 shares right, with 1 photograph and 0 hints."
+  expect text_of(tab, ".recipe")
+    == "10 plates, 0 columns, 0 tumbling | 6 plates, 3 columns, 1 tumbling"
+  expect unveiled_brightness(tab, 0.0, 43.0) < 70 and brightness(tab, 0.0, 43.0) > 200
+}
+
+test "once it's unveiled, the sun goes anywhere, and the captions say whose sky shows" {
+  tab = open_game(10, 0, 0)
+  set_sun(tab, 40)
+  shoot(tab, 0.0, 62.0)
+  tab.click(unveil_button)
+  tab.click("Unveil it")
+  set_sun(tab, 20)
+  expect unveiled_brightness(tab, 25.5, 20.0) > 240
+  expect text_of(tab, ".captions b") == "The hidden cloud"
+
+  tab.click("Half and half")
+  expect text_of(tab, ".captions b") == "The hidden cloud | Your test cloud"
+  expect tab.attribute(css("#unveiled"), "class") is some(names) and names.contains("shows-halves")
+  tab.click("Test")
+  expect text_of(tab, ".captions b") == "Your test cloud"
+}
+
+test "the ending lasts through a reload, and a new sky starts afresh" {
+  tab = open_game(10, 0, 0)
+  tab.click("Hint")
+  set_sun(tab, 30)
+  shoot(tab, 0.0, 52.0)
+  tab.click(unveil_button)
+  tab.click("Unveil it")
+  tab.reload()
+  wait(100ms)
+  tab.press_in(css(".dome"), "enter")
+  expect text_of(tab, "#score") == "3 of 10 shares right, with 1 photograph and 1 hint."
+
+  tab.click("Watch a new sky")
+  wait(100ms)
+  expect text_of(tab, "#film") == "6 of 6 left" and tab.value("Sun height") == "20"
+  expect tab.count(css("#unveiled")) == 0 and tab.count(css(".chart .hint")) == 0
+
+  tab.click(unveil_button)
+  expect tab.is_visible("You haven't taken a photograph. Your test cloud will be your answer.")
+  tab.click("Unveil it")
+  expect tab.texts(css(".recipe"))[0] != "10 plates, 0 columns, 0 tumbling"
+}

@@ -3,10 +3,9 @@
 import json { Json }
 import ./cloud { Cloud }
 import ./film { Pixels }
-import ./lens
+import ./lens { Negative }
 import ./meter { Glow }
 import ./patch { Patch, SunHeight }
-import ./sky { Sky }
 
 pub const exposures = 6
 
@@ -51,12 +50,16 @@ pub fn Game.new(hidden: Cloud) -> Game {
 
 pub fn Game.exposures_left(self) -> Int { exposures - @photos.size }
 
+fn Game.has_taken(self, sun: SunHeight, patch: Patch) -> Bool {
+  @photos.any(photo => photo.sun == sun and photo.patch == patch)
+}
+
 // Why this photograph can't be taken, or none if it can.
 pub fn Game.refusal(self, sun: SunHeight, patch: Patch) -> Refusal? {
   if @is_unveiled { return :unveiled }
   if @exposures_left() == 0 { return :no_film }
   if @photos.any(photo => photo.sun > sun) { return :sun_has_passed }
-  if @photos.any(photo => photo.sun == sun and photo.patch == patch) { return :already_taken }
+  if @has_taken(sun, patch) { return :already_taken }
   none
 }
 
@@ -116,20 +119,21 @@ pub fn Game.answer(self) -> Cloud? {
   if @is_unveiled { @hidden } else { none }
 }
 
-// Develops a photograph for both clouds. There are no prints of one that wasn't taken, or from a
-// sky that has the sun at another height.
-pub fn Game.prints(self, index: Size, sky: Sky) -> Prints? {
-  claim (result is not none) == (index < @photos.size and @photos[index].sun == sky.sun)
+// Develops a negative for both clouds, unless that photograph hasn't been taken.
+pub fn Game.prints(self, negative: Negative) -> Prints? {
+  spec is_taken = any photo in @photos {
+    photo.sun == negative.sun and photo.patch == negative.patch
+  }
+
+  claim (result is not none) == is_taken
   claim if result is some(prints) {
-    light = lens.crop(sky.light, @photos[index].patch)
-    prints.hidden == light.develop(@hidden) and prints.test == light.develop(@test_cloud)
+    prints.hidden == negative.light.develop(@hidden)
+      and prints.test == negative.light.develop(@test_cloud)
   }
 
   // The right answer never looks wrong.
   claim if result is some(prints) and @test_cloud == @hidden { prints.test == prints.hidden }
 
-  photo = try @photos.get(index)
-  if photo.sun != sky.sun { return none }
-  light = lens.crop(sky.light, photo.patch)
-  Prints { hidden: light.develop(@hidden), test: light.develop(@test_cloud) }
+  if not @has_taken(negative.sun, negative.patch) { return none }
+  Prints { hidden: negative.light.develop(@hidden), test: negative.light.develop(@test_cloud) }
 }

@@ -1,3 +1,5 @@
+import ./sky
+
 const secret = Cloud { plates: 6, columns: 1, tumbling: 3 }
 const plates_only = Glow { plates: 200, columns: 0, tumbling: 0 }
 
@@ -39,14 +41,15 @@ test "unveiling gives the answer, and ends the game" {
 test "the two prints are the same only when the clouds are" {
   traced = sky.trace(20, 20_000)
   var game = Game(secret)
-  expect game.prints(0, traced) is none
+  negative = Negative(traced, at(24))
+  expect game.prints(negative) is none
   game.photograph(20, at(24), traced.glow(at(24)))
-  game.photograph(25, at(24), traced.glow(at(24)))
-  expect game.prints(1, traced) is none
+  game.photograph(25, at(26), traced.glow(at(26)))
+  expect game.prints(Negative(traced, at(26))) is none
 
   for mixture in cloud.all_clouds() {
     game.mix(mixture)
-    prints = game.prints(0, traced) else panic("the photograph was taken")
+    prints = game.prints(negative) else panic("the photograph was taken")
     expect (prints.test == prints.hidden) == (mixture == secret)
   }
 }

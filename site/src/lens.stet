@@ -3,12 +3,24 @@ import vectors { vec2 }
 import ./dome { Point }
 import ./film { Light }
 import ./layer { Layer }
-import ./patch { Patch }
+import ./patch { Patch, SunHeight }
+import ./sky { Sky }
 
 // A photograph is a square of this many pixels on a side. Only the circle inside that is shown.
 pub const size = 128
 
-pub fn crop(sky: Light, patch: Patch) -> Light {
+// The light of one patch, and no more, from which any cloud's print can be developed.
+pub type Negative {
+  pub readonly sun: SunHeight,
+  pub readonly patch: Patch,
+  pub readonly light: Light,
+}
+
+pub fn Negative.new(sky: Sky, patch: Patch) -> Negative {
+  Negative { sun: sky.sun, patch, light: crop(sky.light, patch) }
+}
+
+fn crop(sky: Light, patch: Patch) -> Light {
   points = points_of(patch)
   Light {
     clear: sample(sky.clear, points),

@@ -3,6 +3,7 @@ import storage
 import ./cloud { Cloud }
 import ./game { Game, Photo }
 import ./hint
+import ./lens { Negative }
 import ./patch { Patch, SunHeight }
 import ./skies
 
@@ -41,10 +42,16 @@ pub live hinted_patch = if @is_hinting and @is_open and skies.current is some(sk
   none
 }
 
-// Each photograph's prints, which are none until its sky has been traced.
-pub live prints = List.filled_by(@game.photos.size, index => {
-  @game.prints(index, (try skies.at(@game.photos[index].sun)).value)
-})
+// Cutting a negative is slow, so these steps keep it from happening whenever the test cloud
+// changes. A photograph has no negative, and so no prints, until its sky has been traced.
+live photos = @game.photos
+live negatives = @photos.map(negative_of)
+pub live prints = @negatives.map(negative => @game.prints((try negative).value))
+
+fn negative_of(photo: Photo) -> Frozen<Negative>? {
+  sky = try skies.at(photo.sun)
+  Frozen.of(Negative(sky.value, photo.patch))
+}
 
 fn new_game() -> Game {
   clouds = cloud.all_clouds()

@@ -1,5 +1,5 @@
-import test_tabs { open_tab, wait }
-import ./playing { brightness, open_page, set_sun }
+import test_tabs { css, open_tab, wait }
+import ./playing { brightness, mix, open_game, open_page, set_sun, text_of }
 
 with test_tabs
 
@@ -18,4 +18,20 @@ test "the sun and both sundogs are drawn, and climb together" {
   set_sun(tab, 40)
   expect brightness(tab, 0.0, 40.0) == 255 and brightness(tab, 37.5, 40.0) > 240
   expect brightness(tab, 25.5, 20.0) < 180
+}
+
+test "the names follow the sun and the test cloud, and never give the hidden cloud away" {
+  tab = open_game(10, 0, 0)
+  mix(tab, 0, 10)
+  expect text_of(tab, ".name") == "upper tangent arc | infralateral arc"
+  mix(tab, 0, 0)
+  expect text_of(tab, ".name") == "22° halo | 46° halo"
+  tab.click("Name the halos")
+  expect tab.count(css(".name")) == 0
+
+  tab.click("Name the halos")
+  set_sun(tab, 65)
+  tab.click("Give my answer and unveil the sky")
+  tab.click("Unveil it")
+  expect text_of(tab, ".name") == "parhelic circle | circumhorizontal arc"
 }

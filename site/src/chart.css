@@ -51,3 +51,17 @@ text {
   stroke-dasharray: 7 5;
   filter: drop-shadow(0 0 2px #000a);
 }
+
+.name path {
+  stroke: currentColor;
+  stroke-width: 0.8;
+}
+
+.name text {
+  fill: currentColor;
+  stroke: #0a1530b3;
+  stroke-width: 3;
+  stroke-linejoin: round;
+  paint-order: stroke;
+  font-size: 12.5px;
+}

@@ -65,3 +65,10 @@ canvas {
 .captions p + p { text-align: right }
 .captions b { font: 1.1rem var(--font-heading) }
 .captions small { color: var(--muted-foreground) }
+
+.names {
+  position: absolute;
+  bottom: -1rem;
+  left: 0;
+  color: var(--muted-foreground);
+}

@@ -1,9 +1,10 @@
 // The dome in the middle of the page. It shows the test cloud's sky, with the photographs of the
 // hidden cloud laid over it.
 import vectors { vec2 }
-import ./chart { Border, Chart, HintRing, Viewfinder }
+import ./chart { Border, Chart, HintRing, Name, Viewfinder }
 import ./cloud { Cloud }
 import ./dome
+import ./halos
 import ./layer
 import ./painting
 import ./patch { Patch }
@@ -12,6 +13,7 @@ import ./watch
 
 pub view SkyView() {
   var is_pressed = false
+  var shows_names = true
 
   task repaint {
     restart on skies.current?.sun, watch.game
@@ -52,6 +54,7 @@ pub view SkyView() {
     <canvas id="dome" width={layer.height} height={layer.height}></canvas>
     if watch.game.answer() is some(answer) { <Unveiled answer={answer}/> }
     <Chart>
+      if @shows_names and skies.current is not none { <Names/> }
       for index, photo in watch.game.photos key index {
         if photo.sun == watch.sun { <Border patch={photo.patch} number={index + 1}/> }
       }
@@ -60,6 +63,19 @@ pub view SkyView() {
     </Chart>
     if skies.current is none { <Progress/> }
   </div>
+  <label class="names">
+    <input type="checkbox" role="switch" checked={edit @shows_names}/>
+    "Name the halos"
+  </label>
+}
+
+// A halo is named only if a cloud that's showing has the crystals for it.
+view Names() {
+  for halo in halos.named_at(watch.sun) {
+    if watch.clouds_showing.any(cloud => cloud.shares(halo.kind) > 0) {
+      <Name halo={halo} sun={watch.sun}/>
+    }
+  }
 }
 
 fn aim(event: PointerEvent) {

@@ -29,6 +29,12 @@ pub var showing = Showing.hidden
 
 pub live refusal = @game.refusal(@sun, @aim)
 
+pub live clouds_showing: List<Cloud> = match (@game.answer(), @showing) {
+  (some(answer), :hidden) => [answer]
+  (some(answer), :halves) => [answer, @game.test_cloud]
+  else => [@game.test_cloud]
+}
+
 pub live candidates = @game.candidates()
 pub live is_hinting = @game.is_hinting()
 

@@ -14,6 +14,17 @@
   --match: #8fe3ae;
 }
 
+/* The look's grays are moved toward the blue of the sky. */
+main.dark {
+  --background: var(--night);
+  --card: var(--panel);
+  --popover: var(--panel);
+  --muted: #1d2a47;
+  --secondary: #22314f;
+  --accent: #2b3c60;
+  --muted-foreground: #a5b3cf;
+}
+
 html, body, main { background: var(--night) }
 
 main {
@@ -33,8 +44,8 @@ h1 {
 }
 
 h2 {
-  font-size: 1.1rem;
-  font-weight: 500;
+  margin: 0;
+  font: 1.15rem var(--font-heading);
 }
 
 p { margin: 0 }
@@ -62,4 +73,18 @@ p { margin: 0 }
   border: 1px solid var(--line);
   border-radius: 0.75rem;
   background: var(--panel);
+}
+
+/* On a tablet, the photographs go under the controls. */
+@media (max-width: 70rem) {
+  main { grid-template-columns: 19.5rem minmax(0, 1fr) }
+  .stage { position: sticky; top: 2.5rem; grid-area: 1 / 2 / span 2; align-self: start; margin-top: 1.5rem }
+}
+
+/* On a phone, it's all one column, with the sky near the top. */
+@media (max-width: 46rem) {
+  main { grid-template-columns: minmax(0, 1fr); gap: 0.75rem; padding-inline: 0.75rem }
+  .controls { display: contents }
+  .controls > header { order: -2 }
+  .stage { position: relative; top: 0; grid-area: auto; order: -1; width: 100%; margin: 0 }
 }

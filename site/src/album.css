@@ -13,9 +13,7 @@ h2 {
 
 small {
   color: var(--muted-foreground);
-  font-size: 0.75rem;
-  font-weight: 400;
-  line-height: 1.25;
+  font: 0.75rem / 1.25 var(--font-sans);
 }
 
 ol, li {

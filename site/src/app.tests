@@ -1,5 +1,5 @@
-import test_tabs { css, open_tab, wait }
-import ./playing { brightness, mix, open_game, open_page, set_sun, text_of }
+import test_tabs { css, open_blank_tab, open_tab, wait }
+import ./playing { brightness, mix, open_game, open_page, place_of, set_sun, text_of }
 
 with test_tabs
 
@@ -34,4 +34,21 @@ test "the names follow the sun and the test cloud, and never give the hidden clo
   tab.click("Give my answer and unveil the sky")
   tab.click("Unveil it")
   expect text_of(tab, ".name") == "parhelic circle | circumhorizontal arc"
+}
+
+test "the page fits a phone and a tablet, and a finger aims only as it's lifted" {
+  tab = open_blank_tab()
+  tab.add_touch_screen()
+  tab.resize(each(360, 800), 700)
+  tab.visit("/")
+  wait(100ms)
+
+  (x, y) = place_of(tab, -60.0, 30.0)
+  tab.finger_down(css("#dome"), x, y)
+  expect text_of(tab, "#aim") == "24° right, 20° up"
+  tab.finger_up()
+  expect text_of(tab, "#aim") == "60° left, 30° up"
+
+  tab.click("Take photograph")
+  expect not tab.overflows_horizontally(css("html"))
 }

@@ -15,6 +15,11 @@ text {
 
 .trees { fill: var(--night) }
 
+.horizon {
+  stroke: var(--night);
+  stroke-width: 3;
+}
+
 .grid {
   stroke: #ffffff26;
   stroke-dasharray: 1 5;
@@ -64,4 +69,10 @@ text {
   stroke-linejoin: round;
   paint-order: stroke;
   font-size: 12.5px;
+}
+
+@media (max-width: 46rem) {
+  .place { font-size: 17px }
+  .name text { font-size: 18px }
+  .number { font-size: 17px }
 }

@@ -1,17 +1,19 @@
 // The lines and marks that are drawn over the sky.
-import math { tau }
-import random
 import vectors { vec2 }
 import ./dome { Circle, Point }
 import ./halos { Halo }
+import ./forest
 import ./patch { Patch, SunHeight }
 
 // The dome's radius, in the drawing's units.
 const scale = 350.0
 
+const treeline = forest.outline(scale)
+
 pub view Chart(children: view()) {
   <svg class="chart" viewBox="{-scale} {-scale} {2.0 * scale} {2.0 * scale}" aria-hidden="true">
-    <path class="trees" fill-rule="evenodd" d={treeline}/>
+    <path class="trees" d={treeline}/>
+    <circle class="horizon" r={scale}/>
     <Ring class="grid" circle={dome.ring_around(dome.direction(0.0, 90.0), 30.0)}/>
     <Ring class="grid" circle={dome.ring_around(dome.direction(0.0, 90.0), 60.0)}/>
     <Note at={dome.project(dome.direction(0.0, 90.0))} class="place">"overhead"</Note>
@@ -47,7 +49,7 @@ pub view Name(halo: Halo, sun: SunHeight) {
 
 // Each name goes toward dark sky, and away from the others.
 table offset_of(halo: Halo) -> Point {
-  :small_ring       => vec2(0.1, -0.03)
+  :small_ring       => vec2(-0.1, -0.03)
   :large_ring       => vec2(0.04, -0.07)
   :sundog           => vec2(-0.09, 0.05)
   :far_sundog       => vec2(-0.05, -0.07)
@@ -82,25 +84,4 @@ view Ring(circle: Circle, ...circle) {
 
 view Note(at: Point, children: view(), ...text) {
   <text x={at.x * scale} y={at.y * scale} ...>children()</text>
-}
-
-// A ring of spruces along the horizon, with their tops toward the middle.
-const treeline = trees(260)
-
-fn trees(count: Int) -> Text {
-  outside = scale + 1.5
-  var rng = random.new(1)
-  var path = "M {outside} 0 A 1 1 0 0 0 {-outside} 0 A 1 1 0 0 0 {outside} 0 M {scale - 3.0} 0"
-  for tree in 0..count {
-    grove = (F64(tree) * 0.13).sin() * (F64(tree) * 0.047).cos()
-    height = 4.0 + 9.0 * rng.float() * grove.abs() + 3.0 * rng.float()
-    path.add(line_to((F64(tree) + 0.5) / F64(count), scale - height))
-    path.add(line_to(F64(tree + 1) / F64(count), scale - 3.0))
-  }
-
-  path
-}
-
-fn line_to(turns: F64, radius: F64) -> Text {
-  " L {(radius * (tau * turns).cos()).to_fixed(1)} {(radius * (tau * turns).sin()).to_fixed(1)}"
 }

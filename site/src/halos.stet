@@ -36,7 +36,7 @@ pub fn Halo.place(self, sun: SunHeight) -> Vector {
   height = F64(sun)
   (sin, cos) = (height.to_radians().sin(), height.to_radians().cos())
   match self {
-    :small_ring => on_ring(height, 22.5, clock: 1.9)
+    :small_ring => on_ring(height, 22.5, clock: 10.2)
     :large_ring => on_ring(height, 47.0, clock: 1.3)
     :sundog => dome.direction(-sundog_bearing(sin, cos), height)
     :far_sundog => dome.direction(-120.0, height)

@@ -37,7 +37,7 @@ fn clear_sky(sun: SunHeight) -> Layer {
     toward = dome.unproject(layer.point_of(pixel))
     degrees = (toward - toward_sun).length().to_degrees()
     haze = (-max(toward.z, 0.0) * 6.0).exp()
-    blue = vec3(0.0, 190.0, 800.0) * (0.4 + daylight) + vec3(120.0, 330.0, 560.0) * haze
+    blue = vec3(0.0, 260.0, 1200.0) * (0.4 + daylight) + vec3(120.0, 420.0, 900.0) * haze
     glare = 400_000.0 / (1.0 + (degrees / 0.45).powi(3)) + 2500.0 * haze / (1.0 + degrees / 12.0)
     blue + sunlight * glare
   })

@@ -72,3 +72,10 @@ canvas {
   left: 0;
   color: var(--muted-foreground);
 }
+
+/* A small dome has no corners to spare. */
+@media (max-width: 46rem) {
+  .captions { position: static; min-height: 3.25rem }
+  .captions b { font-size: 1rem }
+  .names { position: static; margin-top: 1rem }
+}

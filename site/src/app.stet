@@ -5,6 +5,7 @@ import ./watch
 import ./album { Album }
 import ./camera { Camera }
 import ./ending
+import ./guide { Masthead }
 import ./mixer { Mixer }
 import ./sky_view { SkyView }
 
@@ -13,7 +14,7 @@ const config = site.Config { base: "./", wasm: ["site/src/sky"] }
 view Page() {
   <main class="dark">
     <div class="controls">
-      <header><h1>"Read the Ice Halos"</h1></header>
+      <Masthead/>
       if watch.game.answer() is some(answer) {
         <ending.Result answer={answer}/>
         <ending.Explorer/>

@@ -52,3 +52,19 @@ test "the page fits a phone and a tablet, and a finger aims only as it's lifted"
   tab.click("Take photograph")
   expect not tab.overflows_horizontally(css("html"))
 }
+
+test "the instructions open, and close by their button or by Escape" {
+  tab = open_page()
+  tab.click("How to play")
+  expect text_of(tab, "dialog ul b") == "Flat plates | Level columns | Tumbling crystals"
+  tab.click("Back to the sky")
+  expect tab.count(css("dialog")) == 0
+  tab.click("How to play")
+  tab.press("escape")
+  expect tab.count(css("dialog")) == 0
+}
+
+test "nothing that's clicked or typed at random breaks the page" {
+  set_time_limit(3m)
+  open_page().run_random_steps(40)
+}

@@ -28,13 +28,23 @@ pub view Camera() {
       </button>
     </div>
     <p id="advice" role="status">
-      if watch.is_hinting and watch.refusal is none | some(:no_film) and skies.current is not none {
+      if shows_hint() {
         <span class="hint">{hint_text(watch.candidates.size)}</span>
       } else {
         {advice(watch.refusal)}
       }
     </p>
   </section>
+}
+
+// A hint's words give way to the reason that the shutter won't work, if the player can mend that.
+fn shows_hint() -> Bool {
+  if not watch.is_hinting or skies.current is none { return false }
+  match watch.refusal {
+    some(:sun_has_passed) => false
+    some(:already_taken) => watch.hinted_patch is none
+    else => true
+  }
 }
 
 fn hint_text(count: Int) -> Text {

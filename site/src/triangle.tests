@@ -30,6 +30,7 @@ test "following the hints leaves the hidden mixture, and no other" {
 
   expect text_of(tab, "#candidates") == "1 mixture fits the meter readings."
   expect lit_mixtures(tab) == [(2, 5)]
+  expect text_of(tab, "#advice") == "Only one mixture fits every reading. It's lit in the triangle."
 }
 
 test "the first hint is the same whatever is hidden, and its ring follows the sun" {

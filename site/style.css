@@ -25,6 +25,9 @@ main.dark {
   --muted-foreground: #a5b3cf;
 }
 
+/* On a large screen, the controls grow with the dome. */
+html { font-size: clamp(100%, min(2.05vh, 1.15vw), 150%) }
+
 html, body, main { background: var(--night) }
 
 main {

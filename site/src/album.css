@@ -112,3 +112,8 @@ i {
   font-size: 0.85rem;
   text-align: center;
 }
+
+/* In one column, a single empty place is enough. */
+@media (max-width: 70rem) {
+  li:has(.unused) + li { display: none }
+}

@@ -39,27 +39,29 @@ pub view Viewfinder(patch: Patch) {
 // A halo's name, in the color of the crystals that make it, on a short line from the halo.
 pub view Name(halo: Halo, sun: SunHeight) {
   from = dome.project(halo.place(sun))
-  to = from + offset_of(halo)
+  offset = offset_of(halo, sun)
+  to = from + offset
 
   <g class="name kind-{halo.kind.name}">
     <path d="M {from.x * scale} {from.y * scale} L {to.x * scale} {to.y * scale}"/>
-    <Note at={to + vec2(0.0, 0.025 * offset_of(halo).y.sign())}>{halo.title}</Note>
+    <Note at={to + vec2(0.0, 0.025 * offset.y.sign())}>{halo.title}</Note>
   </g>
 }
 
 // Each name goes toward dark sky, and away from the others.
-table offset_of(halo: Halo) -> Point {
-  :small_ring       => vec2(-0.1, -0.03)
-  :large_ring       => vec2(0.04, -0.07)
-  :sundog           => vec2(-0.09, 0.05)
-  :far_sundog       => vec2(-0.05, -0.07)
-  :parhelic_circle  => vec2(0.11, -0.06)
-  :circumzenithal   => vec2(0.0, -0.11)
-  :upper_tangent    => vec2(0.0, 0.05)
-  :circumscribed    => vec2(0.0, -0.05)
-  :circumhorizontal => vec2(0.0, 0.05)
-  :supralateral     => vec2(-0.04, -0.07)
-  :infralateral     => vec2(-0.04, -0.09)
+fn offset_of(halo: Halo, sun: SunHeight) -> Point {
+  match halo {
+    :small_ring => vec2(-0.1, -0.03)
+    :large_ring => vec2(0.04, -0.07)
+    :sundog => vec2(-0.09, 0.05)
+    :far_sundog => vec2(-0.05, -0.07)
+    :parhelic_circle => if sun > 30 { vec2(0.08, -0.07) } else { vec2(-0.17, 0.02) }
+    :circumzenithal => vec2(0.0, -0.11)
+    :upper_tangent | :circumhorizontal => vec2(0.0, 0.06)
+    :circumscribed => vec2(0.0, 0.1)
+    :supralateral => vec2(0.04, -0.09)
+    :infralateral => vec2(-0.02, 0.08)
+  }
 }
 
 pub view HintRing(patch: Patch) {

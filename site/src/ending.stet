@@ -27,6 +27,12 @@ fn unveil() {
 
   watch.unveil()
   Window.focus("result")
+  Window.scroll_into_view("sky")
+}
+
+fn start_again() {
+  watch.start_again()
+  Window.focus("sky")
 }
 
 // A reason to think that the player isn't ready.
@@ -56,7 +62,7 @@ pub view Result(answer: Cloud) {
     </p>
     <Recipe title="Hidden" cloud={answer}/>
     <Recipe title="Yours" cloud={watch.game.test_cloud}/>
-    <button class="primary" on.click={watch.start_again()}>"Watch a new sky"</button>
+    <button class="primary" on.click={start_again()}>"Watch a new sky"</button>
   </section>
 }
 

@@ -83,3 +83,13 @@ test "the ending lasts through a reload, and a new sky starts afresh" {
   tab.click("Unveil it")
   expect tab.texts(css(".recipe"))[0] != "10 plates, 0 columns, 0 tumbling"
 }
+
+test "on a phone, unveiling brings the sky back into sight" {
+  tab = open_game(3, 3, 4)
+  tab.resize(390, 700)
+  tab.click("Take photograph")
+  tab.click(unveil_button)
+  wait(100ms)
+  sky = tab.bounding_box(css("#dome"))
+  expect sky.y >= -1.0 and sky.y + sky.height <= 701.0
+}

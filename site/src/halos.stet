@@ -40,7 +40,7 @@ pub fn Halo.place(self, sun: SunHeight) -> Vector {
     :large_ring => on_ring(height, 47.0, clock: 1.3)
     :sundog => dome.direction(-sundog_bearing(sin, cos), height)
     :far_sundog => dome.direction(-120.0, height)
-    :parhelic_circle => dome.direction(if sun > 50 { 130.0 } else { 85.0 }, height)
+    :parhelic_circle => dome.direction(if sun > 30 { 160.0 } else { 100.0 }, height)
     :circumzenithal => dome.direction(0.0, (index * index - cos * cos).sqrt().asin().to_degrees())
     :circumhorizontal => dome.direction(0.0, (index * index - sin * sin).sqrt().acos().to_degrees())
     :upper_tangent => dome.direction(0.0, height + 22.5)

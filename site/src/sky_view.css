@@ -75,7 +75,7 @@ canvas {
 
 /* A small dome has no corners to spare. */
 @media (max-width: 46rem) {
-  .captions { position: static; min-height: 3.25rem }
+  .captions { position: static; min-height: 3.75rem; align-items: start }
   .captions b { font-size: 1rem }
   .names { position: static; margin-top: 1rem }
 }

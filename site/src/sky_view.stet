@@ -29,6 +29,7 @@ pub view SkyView() {
 
   <Captions/>
   <div
+    id="sky"
     class="dome"
     class.waiting={skies.current is none}
     class.unveiled={watch.game.is_unveiled}
@@ -55,11 +56,11 @@ pub view SkyView() {
     if watch.game.answer() is some(answer) { <Unveiled answer={answer}/> }
     <Chart>
       if @shows_names and skies.current is not none { <Names/> }
+      if watch.hinted_patch is some(patch) { <HintRing patch={patch}/> }
+      if not watch.game.is_unveiled { <Viewfinder patch={watch.aim}/> }
       for index, photo in watch.game.photos key index {
         if photo.sun == watch.sun { <Border patch={photo.patch} number={index + 1}/> }
       }
-      if watch.hinted_patch is some(patch) { <HintRing patch={patch}/> }
-      if not watch.game.is_unveiled { <Viewfinder patch={watch.aim}/> }
     </Chart>
     if skies.current is none { <Progress/> }
   </div>
@@ -123,7 +124,7 @@ view Unveiled(answer: Cloud) {
 view Captions() {
   <div class="captions">
     if not watch.game.is_unveiled {
-      <p><b>"Your test cloud"</b> <small>"as it would light the whole sky"</small></p>
+      <p><b>"Your test cloud"</b> <small>"makes this sky"</small></p>
       if watch.game.photos.any(photo => photo.sun == watch.sun) {
         <p><b>"The hidden cloud"</b> <small>"shows in the circles"</small></p>
       }

@@ -28,3 +28,8 @@ text {
   stroke: white;
   stroke-width: 2;
 }
+
+/* On a phone, the photographs should be in sight while the cloud is mixed. */
+@media (max-width: 46rem) {
+  svg { width: 15.5rem; margin: auto }
+}

@@ -40,25 +40,11 @@ fn gather_in_pixels(kind: Kind, sun: Vector, rays: Int) -> Layer {
     if from.z > 0.0 { sums[layer.pixel_at(dome.project(from))] += color }
   })
 
-  // The first blur stands for the width of the sun, which is two or three pixels.
-  sharp = layer.blurred(layer.blurred(sums, 1), 1)
-  soft = layer.blurred(layer.blurred(sharp, 2), 3)
-
   // A pixel gathers from both sides of the sun.
   area = 2.0 / F64(layer.width * layer.width)
-  layer.paint(pixel => {
-    steradians = area * dome.sky_per_area(dome.unproject(layer.point_of(pixel)))
-    without_grain(
-      levels(sharp[pixel] / caught, steradians),
-      levels(soft[pixel] / caught, steradians),
-    )
-  })
-}
-
-// Few rays reach the faint parts of the sky, so those are taken from a softer picture.
-fn without_grain(sharp: Color, soft: Color) -> Color {
-  strength = soft.x + soft.y + soft.z
-  soft.mix(sharp, strength / (strength + 3.0 * even_level))
+  smoothed(List.filled_by(sums.size, pixel => {
+    levels(sums[pixel] / caught, area * dome.sky_per_area(dome.unproject(layer.point_of(pixel))))
+  }))
 }
 
 // Tumbling crystals favor no direction, so their light depends only on the angle from the sun.
@@ -73,16 +59,24 @@ fn gather_in_rings(sun: Vector, rays: Int) -> Layer {
     levels(sums[ring] / caught, pi * F64(2 * ring + 1) * thickness * thickness)
   })
 
-  sharp = List.filled_by(layer.width * layer.height, pixel => {
+  smoothed(List.filled_by(layer.width * layer.height, pixel => {
     rings[ring_of(dome.unproject(layer.point_of(pixel)), sun)]
-  })
-
-  light = layer.blurred(layer.blurred(sharp, 1), 1)
-  layer.paint(pixel => light[pixel])
+  }))
 }
 
 fn ring_of(toward: Vector, sun: Vector) -> Int {
   ((toward - sun).length() / 2.0 * F64(ring_count)).to_int_clamped(0, ring_count - 1)
+}
+
+// The first blur stands for the width of the sun, which is two or three pixels. Few rays reach the
+// faint parts of the sky, so those are taken from a softer picture, which has less grain.
+fn smoothed(colors: [Color]) -> Layer {
+  sharp = layer.blurred(layer.blurred(colors, 1), 1)
+  soft = layer.blurred(layer.blurred(sharp, 2), 3)
+  layer.paint(pixel => {
+    strength = soft[pixel].x + soft[pixel].y + soft[pixel].z
+    soft[pixel].mix(sharp[pixel], strength / (strength + 3.0 * even_level))
+  })
 }
 
 // How bright some sky looks, given the part of the light that comes from it.

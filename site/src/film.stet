@@ -30,6 +30,18 @@ fn Light.level(self, at: Int, cloud: Cloud) -> Size {
 }
 
 pub fn Light.develop(self, cloud: Cloud) -> Pixels {
+  // A pixel depends only on the light that falls on it, to which each share adds the same.
+  claim result.size == @clear.size / 3 * 4
+  claim every pixel in 0..@clear.size / 3 {
+    every color in 0..3 {
+      at = 3 * pixel + color
+      ice = cloud.plates * @plates[at]
+        + cloud.columns * @columns[at]
+        + cloud.tumbling * @tumbling[at]
+      result[4 * pixel + color] == tones[min(@clear[at] + ice, white)]
+    }
+  }
+
   var pixels = List.filled(@clear.size / 3 * 4, u8(255))
   for pixel in 0..@clear.size / 3 {
     for color in 0..3 {

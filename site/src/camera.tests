@@ -1,5 +1,5 @@
 import test_tabs { css, open_tab, wait }
-import ./playing { aim, open_page, place_of, set_sun, shoot, text_of }
+import ./playing { aim, gap_between, open_page, place_of, set_sun, shoot, text_of }
 
 with test_tabs
 
@@ -47,6 +47,7 @@ test "a lower sun can be looked at but not photographed, and each height has its
   shoot(tab, 0.0, 42.0)
   set_sun(tab, 30)
   shoot(tab, 0.0, 52.0)
+  expect gap_between(tab, ".border", ".viewfinder") < 1.0
   expect text_of(tab, ".chart .number") == "2"
 
   set_sun(tab, 20)

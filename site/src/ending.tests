@@ -93,3 +93,8 @@ test "on a phone, unveiling brings the sky back into sight" {
   sky = tab.bounding_box(css("#dome"))
   expect sky.y >= -1.0 and sky.y + sky.height <= 701.0
 }
+
+test "only an exact answer is called exact" {
+  expect [0, 1, 3, 4].map(wrong => Text(headline(wrong)))
+    == ["You read it exactly", "So very close", "A fair reading", "The ice had other ideas"]
+}

@@ -1,5 +1,5 @@
 import test_tabs { BrowserTab, css }
-import ./playing { brightness, open_page, text_of }
+import ./playing { brightness, gap_between, open_page, text_of }
 
 with test_tabs
 
@@ -37,6 +37,7 @@ test "the triangle picks a mixture, and the thumbs follow it" {
   tab.pointer_up()
   expect text_of(tab, ".kinds b") == "3 | 2 | 5"
   expect tab.value("Plates") == "3" and tab.value("Plates and columns") == "5"
+  expect gap_between(tab, ".chosen", ".dot[cx='158.4'][cy='133.6']") < 1.0
 
   tab.point_at(css("#mixtures"), 140.0, 12.0)
   expect text_of(tab, ".kinds b") == "3 | 2 | 5"

@@ -70,6 +70,12 @@ pub fn shoot(tab: BrowserTab, bearing: F64, height: F64) {
 
 pub fn text_of(tab: BrowserTab, selector: Str) -> Text { tab.texts(css(selector)).join(" | ") }
 
+// How many pixels apart the middles of two elements are.
+pub fn gap_between(tab: BrowserTab, one: Str, other: Str) -> F64 {
+  (a, b) = (tab.bounding_box(css(one)), tab.bounding_box(css(other)))
+  (a.x - b.x + (a.width - b.width) / 2.0).hypot(a.y - b.y + (a.height - b.height) / 2.0)
+}
+
 // How green the dome is in some direction, from 0 to 255. Blue sky is under 100.
 pub fn brightness(tab: BrowserTab, bearing: F64, height: F64) -> Int {
   (x, y) = place_of(tab, bearing, height)

@@ -1,5 +1,5 @@
 import test_tabs { css }
-import ./playing { lit_mixtures, open_game, set_sun, shoot, text_of }
+import ./playing { gap_between, lit_mixtures, open_game, set_sun, shoot, text_of }
 
 with test_tabs
 
@@ -38,9 +38,8 @@ test "the first hint is the same whatever is hidden, and its ring follows the su
   tab = open_game(plates, 0, 10 - plates)
   tab.click("Hint")
   expect text_of(tab, "#aim") == "22° right, 32° up"
-  (ring, frame) = (tab.bounding_box(css(".chart .hint")), tab.bounding_box(css(".viewfinder")))
-  expect (ring.x + ring.width / 2.0).is_near(frame.x + frame.width / 2.0, 1.0)
-  expect (ring.y + ring.height / 2.0).is_near(frame.y + frame.height / 2.0, 1.0)
+  expect gap_between(tab, ".chart .hint", ".viewfinder") < 1.0
+  ring = tab.bounding_box(css(".chart .hint"))
 
   set_sun(tab, 65)
   expect tab.bounding_box(css(".chart .hint")).y < ring.y - 30.0

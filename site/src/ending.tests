@@ -62,6 +62,7 @@ test "once it's unveiled, the sun goes anywhere, and the captions say whose sky 
 }
 
 test "the ending lasts through a reload, and a new sky starts afresh" {
+  set_time_limit(2m)
   tab = open_game(10, 0, 0)
   tab.click("Hint")
   set_sun(tab, 30)

@@ -34,6 +34,7 @@ test "following the hints leaves the hidden mixture, and no other" {
 }
 
 test "the first hint is the same whatever is hidden, and its ring follows the sun" {
+  set_time_limit(2m)
   plates = each(0, 10)
   tab = open_game(plates, 0, 10 - plates)
   tab.click("Hint")

@@ -56,6 +56,7 @@ pub fn Cloud.describe(self) -> Text {
 // Every cloud that there can be.
 pub fn all_clouds() -> List<Cloud> {
   claim every cloud: Cloud { result.has(cloud) }
+  claim every cloud: Cloud { result.count(other => other == cloud) == 1 }
 
   var clouds = List<Cloud>()
   for plates in 0..=total_shares {

@@ -13,7 +13,11 @@ pub const exposures = 6
 pub data Photo { sun: SunHeight, patch: Patch, glow: Glow, reading: Int }
 pub Photo is Json
 
-pub fn Photo.fits(self, cloud: Cloud) -> Bool { @glow.reading(cloud) == @reading }
+pub fn Photo.fits(self, cloud: Cloud) -> Bool {
+  claim result == meter.shows(@reading, @glow, cloud)
+
+  @glow.reading(cloud) == @reading
+}
 
 // One patch of sky, as each of the two clouds shows it.
 pub data Prints { hidden: Pixels, test: Pixels }
@@ -81,8 +85,12 @@ pub fn Game.photograph(edit self, sun: SunHeight, patch: Patch, glow: Glow) {
 // The leading candidates are the mixtures that agree with every meter reading so far.
 pub fn Game.candidates(self) -> List<Cloud> {
   claim every mixture: Cloud {
-    result.has(mixture) == @photos.all(photo => photo.fits(mixture))
+    result.has(mixture)
+      == every photo in @photos { meter.shows(photo.reading, photo.glow, mixture) }
   }
+
+  // None is listed twice, which would swell their count and sway the hints.
+  claim every mixture: Cloud { result.count(other => other == mixture) <= 1 }
 
   // The right answer is never ruled out.
   claim result.has(@hidden)

@@ -42,9 +42,39 @@ fn average(levels: Layer, pixels: [Int]) -> u32 {
   u32(total / pixels.size)
 }
 
+spec fn light_of(glow: Glow, cloud: Cloud) -> Int {
+  cloud.plates * glow.plates + cloud.columns * glow.columns + cloud.tumbling * glow.tumbling
+}
+
+// The meter's rule, which shares nothing with the code that reads it. There are eight bars. The
+// first takes 250 of light, and each of the others takes twice as much as the one before.
+pub spec fn shows(reading: Int, glow: Glow, cloud: Cloud) -> Bool {
+  light = light_of(glow, cloud)
+  0 <= reading <= 8
+    and (reading == 0 or light >= 250 << (reading - 1))
+    and (reading == 8 or light < 250 << reading)
+}
+
 // How many bars a cloud fills.
 pub fn Glow.reading(self, cloud: Cloud) -> Int {
+  claim every reading: Int { (result == reading) == shows(reading, self, cloud) }
+
+  // No reading runs off the end of the meter that's drawn, and that has no bar to spare.
+  claim result <= bar_count and bar_count == 8
+
   light =
     cloud.plates * Int(@plates) + cloud.columns * Int(@columns) + cloud.tumbling * Int(@tumbling)
   bars.count(bar => light >= bar)
+}
+
+// The meter never calls the brighter of two clouds the dimmer, and never calls two clouds alike if
+// one is twice as bright, unless both are off the same end of its scale.
+pub proof fn is_a_fair_guide(glow: Glow, dim: Cloud, bright: Cloud) {
+  claim if light_of(glow, dim) <= light_of(glow, bright) {
+    glow.reading(dim) <= glow.reading(bright)
+  }
+
+  claim if 2 * light_of(glow, dim) <= light_of(glow, bright) {
+    glow.reading(dim) < glow.reading(bright) or glow.reading(bright) == 0 or glow.reading(dim) == 8
+  }
 }

@@ -31,3 +31,14 @@ test "the meter sees all of the patch, and neither the sky around it nor the bac
   glow = Glow.of(light, patch)
   expect glow.plates == 0 and glow.columns == 70 and 735 < glow.tumbling < 765
 }
+
+test "each of the eight bars fills at exactly twice the light of the one before" {
+  one_plate = Cloud.cut_at(1, 1)
+  for below, light in [250, 500, 1000, 2000, 4000, 8000, 16_000, 32_000] {
+    expect Glow { plates: u32(light - 1), columns: 0, tumbling: 0 }.reading(one_plate) == below
+    expect Glow { plates: u32(light), columns: 0, tumbling: 0 }.reading(one_plate) == below + 1
+  }
+
+  most = u32.max_value()
+  expect Glow { plates: most, columns: most, tumbling: most }.reading(one_plate) == 8
+}

@@ -1,5 +1,5 @@
 import test_tabs { BrowserTab, css, wait }
-import ./playing { brightness, mix, open_game, place_of, set_sun, shoot, text_of }
+import ./playing { brightness, mix, open_game, open_page, place_of, set_sun, shoot, text_of }
 
 with test_tabs
 
@@ -83,6 +83,21 @@ test "the ending lasts through a reload, and a new sky starts afresh" {
   expect tab.is_visible("You haven't taken a photograph. Your test cloud will be your answer.")
   tab.click("Unveil it")
   expect tab.texts(css(".recipe"))[0] != "10 plates, 0 columns, 0 tumbling"
+}
+
+test "each new sky is drawn afresh" {
+  set_time_limit(2m)
+  tab = open_page()
+  var recipes = Set<Text>()
+  for _ in 0..6 {
+    tab.click(unveil_button)
+    tab.click("Unveil it")
+    recipes.add(tab.texts(css(".recipe"))[0])
+    tab.click("Watch a new sky")
+  }
+
+  // A fair draw may repeat a cloud, but would give fewer than four only once in 3,000 tries.
+  expect recipes.size >= 4
 }
 
 test "on a phone, unveiling brings the sky back into sight" {

@@ -47,9 +47,20 @@ pub type Game {
 pub Game is Json
 
 pub fn Game.new(hidden: Cloud) -> Game {
-  claim result.hidden == hidden and result.photos.is_empty() and not result.is_unveiled
+  claim result.hidden == hidden and result.photos.is_empty() and result.hints.is_empty()
+  claim not result.is_unveiled
 
   Game { hidden, test_cloud: Cloud { plates: 3, columns: 3, tumbling: 4 } }
+}
+
+// Starts a game. There's one draw, with one ticket for each cloud, so they're all as likely.
+pub fn Game.drawn() -> Game {
+  claim Random.below.calls.size == 1
+  claim before Random.below(tickets) { tickets == cloud.all_clouds().size }
+  claim every Random.below(_) returned ticket { result == Game(cloud.all_clouds()[ticket]) }
+
+  clouds = cloud.all_clouds()
+  Game(clouds[Random.below(clouds.size)])
 }
 
 pub fn Game.exposures_left(self) -> Int { exposures - @photos.size }

@@ -5,6 +5,13 @@ const plates_only = Glow { plates: 200, columns: 0, tumbling: 0 }
 
 fn at(bearing: Int) -> Patch { Patch { bearing, height: 20 } }
 
+// Each cloud is due 1,000 times, with a standard deviation of 31.
+test "each of the 66 clouds is hidden about as often as any other" {
+  var counts = Map<Cloud, Int>()
+  for _ in 0..66_000 { counts.get_or_insert(Game.drawn().hidden, 0) += 1 }
+  expect counts.size == 66 and counts.all((_, count) => 850 < count < 1150)
+}
+
 test "a photograph has the hidden cloud's reading, and not the test cloud's" {
   var game = Game(secret)
   game.photograph(20, at(24), plates_only)

@@ -11,7 +11,7 @@ const first_sun = 20
 const first_aim = Patch { bearing: 24, height: 20 }
 
 // The game is saved at every change, so a reload neither loses it nor gives the exposures back.
-var first_game = new_game()
+var first_game = Game.drawn()
 live saved = storage.slot("game", @first_game)
 pub live game = @saved.value
 
@@ -59,11 +59,6 @@ fn negative_of(photo: Photo) -> Frozen<Negative>? {
   Frozen.of(Negative(sky.value, photo.patch))
 }
 
-fn new_game() -> Game {
-  clouds = cloud.all_clouds()
-  Game(clouds[Random.below(clouds.size)])
-}
-
 pub fn move_sun(height: Int) { @sun = SunHeight.of(height) else return }
 pub fn aim_at(patch: Patch) { @aim = patch }
 
@@ -91,6 +86,6 @@ pub fn unveil() {
 pub fn show(choice: Showing) { @showing = choice }
 
 pub fn start_again() {
-  @saved.set(new_game())
+  @saved.set(Game.drawn())
   (@sun, @aim) = (first_sun, first_aim)
 }

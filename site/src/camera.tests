@@ -34,6 +34,17 @@ test "the arrow keys aim, and Enter twice spends only one exposure" {
   expect text_of(tab, "#advice") == "You have this one. Aim somewhere else, or let the sun climb."
 }
 
+test "turning the camera while it points straight up doesn't make a new photograph" {
+  tab = open_page()
+  aim(tab, 0.0, 86.0)
+  for key in ["up", "up", "enter", "right", "enter"] { tab.press(key) }
+  expect text_of(tab, "#aim") == "2° right, 90° up" and tab.is_disabled("Take photograph")
+  expect text_of(tab, "#film") == "5 of 6 left"
+
+  for key in ["down", "enter"] { tab.press(key) }
+  expect text_of(tab, "#film") == "4 of 6 left"
+}
+
 test "there's no photograph until the sky is traced" {
   tab = open_tab("/")
   tab.press_in(css(".dome"), "enter")

@@ -33,18 +33,40 @@ pub type Game {
   pub readonly hints: List<Int> = [],
 }
   claim @photos.size <= exposures
-  // The sun never goes back down, and no exposure is spent on a photograph that's been taken.
+  // The sun never goes back down, and no piece of sky is photographed twice at one height of it.
   // allow(slow-guard): there are at most six photographs.
   claim every later in 0..@photos.size {
     every earlier in 0..later {
       (a, b) = (@photos[earlier], @photos[later])
-      a.sun < b.sun or (a.sun == b.sun and a.patch != b.patch)
+      a.sun < b.sun or (a.sun == b.sun and not a.patch.is_same_sky(b.patch))
     }
   }
   // The meter never misleads. The right answer agrees with every reading.
   claim every photo in @photos { photo.fits(@hidden) }
 
-pub Game is Json
+pub Game is Json {
+  is_saved = true
+  version = 2
+
+  // A photograph that repeated another is dropped, which gives its exposure back.
+  fn upgrade(take old: GameV1) -> Game {
+    var game = Game(old.hidden)
+    for photo in old.photos { game.photograph(photo.sun, photo.patch, photo.glow) }
+    hints = old.hints.map(taken => min(taken, game.photos.size))
+    Game { ..game, test_cloud: old.test_cloud, is_unveiled: old.is_unveiled, hints }
+  }
+}
+
+// A game that was saved while the patch overhead could still be taken once from each bearing.
+data GameV1 {
+  hidden: Cloud,
+  test_cloud: Cloud,
+  photos: List<Photo> = [],
+  is_unveiled: Bool = false,
+  hints: List<Int> = [],
+}
+
+pub GameV1 is Json
 
 pub fn Game.new(hidden: Cloud) -> Game {
   claim result.hidden == hidden and result.photos.is_empty() and result.hints.is_empty()
@@ -66,7 +88,7 @@ pub fn Game.drawn() -> Game {
 pub fn Game.exposures_left(self) -> Int { exposures - @photos.size }
 
 fn Game.has_taken(self, sun: SunHeight, patch: Patch) -> Bool {
-  @photos.any(photo => photo.sun == sun and photo.patch == patch)
+  @photos.any(photo => photo.sun == sun and photo.patch.is_same_sky(patch))
 }
 
 // Why this photograph can't be taken, or none if it can.
@@ -81,7 +103,7 @@ pub fn Game.refusal(self, sun: SunHeight, patch: Patch) -> Refusal? {
 // `glow` is the sky's, at that patch and that height of the sun.
 pub fn Game.photograph(edit self, sun: SunHeight, patch: Patch, glow: Glow) {
   spec is_new = every photo in old @photos {
-    photo.sun < sun or (photo.sun == sun and photo.patch != patch)
+    photo.sun < sun or (photo.sun == sun and not photo.patch.is_same_sky(patch))
   }
 
   spec is_allowed = is_new and old @photos.size < 6 and not old @is_unveiled
@@ -153,6 +175,9 @@ pub fn Game.prints(self, negative: Negative) -> Prints? {
   // The right answer never looks wrong.
   claim if result is some(prints) and @test_cloud == @hidden { prints.test == prints.hidden }
 
-  if not @has_taken(negative.sun, negative.patch) { return none }
+  if not @photos.any(photo => photo.sun == negative.sun and photo.patch == negative.patch) {
+    return none
+  }
+
   Prints { hidden: negative.light.develop(@hidden), test: negative.light.develop(@test_cloud) }
 }

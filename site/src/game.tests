@@ -34,6 +34,14 @@ test "the sun may stay or climb, and a patch can be taken again only once it has
   expect game.refusal(30, at(10)) is none and game.refusal(35, at(0)) is none
 }
 
+test "the patch overhead is one piece of sky, whichever way the camera faces" {
+  var game = Game(secret)
+  game.photograph(20, Patch { bearing: 0, height: 90 }, plates_only)
+  expect game.refusal(20, Patch { bearing: 40, height: 90 }) == :already_taken
+  expect game.refusal(20, Patch { bearing: 40, height: 88 }) is none
+  expect game.refusal(25, Patch { bearing: 40, height: 90 }) is none
+}
+
 test "unveiling gives the answer, and ends the game" {
   var game = Game(secret)
   game.mix(Cloud.cut_at(5, 7))
@@ -68,4 +76,45 @@ test "a hint is counted once, and lasts until the next photograph" {
   expect game.is_hinting() and game.hints.size == 1
   game.photograph(20, at(24), plates_only)
   expect not game.is_hinting()
+}
+
+// A saved game whose photographs are at these suns, bearings and heights. `fields` are added to it.
+fn saved(fields: Str, shots: [(Int, Int, Int)], reading: Int = 3) -> Text {
+  photos = shots.map(((sun, bearing, height)) => {
+    json.fill(
+      `{"sun":?,"patch":{"bearing":?,"height":?},"glow":{"plates":200,"columns":0,"tumbling":0},"reading":?}`,
+      sun,
+      bearing,
+      height,
+      reading,
+    )
+  })
+
+  clouds = `"hidden":{"plates":6,"columns":1,"tumbling":3},"test_cloud":{"plates":1,"columns":0,"tumbling":9}`
+  "\{{fields},{clouds},\"photos\":[{photos.join(",")}]}"
+}
+
+test "a game from the first version goes on as it was, less any repeat of the patch overhead" {
+  var game = Game(secret)
+  game.mix(Cloud.cut_at(1, 1))
+  game.ask_for_hint()
+  game.photograph(20, Patch { bearing: 0, height: 90 }, plates_only)
+  game.photograph(25, Patch { bearing: 40, height: 90 }, plates_only)
+  game.ask_for_hint()
+
+  expect json.try_decode<Game>(saved(`"hints":[0,2]`, [(20, 0, 90), (25, 40, 90)])) == game
+  repeated = [(20, 0, 90), (20, 40, 90), (25, 40, 90)]
+  expect json.try_decode<Game>(saved(`"hints":[0,3]`, repeated)) == game
+  game.unveil()
+  expect json.try_decode<Game>(saved(`"hints":[0,3],"is_unveiled":true`, repeated)) == game
+}
+
+test "a saved game is read only if it keeps the rules" {
+  version = `"stet_version":2`
+  seven = List.filled_by(7, shot => (20, 2 * shot, 20))
+  expect json.try_decode<Game>(saved(version, seven[..6])) is not none
+  expect json.try_decode<Game>(saved(version, seven)) is none
+  expect json.try_decode<Game>(saved(version, seven[..6], reading: 4)) is none
+  expect json.try_decode<Game>(saved(version, [(25, 0, 20), (20, 2, 20)])) is none
+  expect json.try_decode<Game>(saved(version, [(20, 0, 90), (20, 40, 90)])) is none
 }

@@ -31,6 +31,15 @@ pub data Patch { bearing: Int, height: Int }
 
 pub Patch is Json
 
+// Whether two aims take in the same piece of sky. Straight up, the bearing only turns the camera.
+pub fn Patch.is_same_sky(self, other: Patch) -> Bool {
+  claim result == (self == other or (@height == 90 and other.height == 90))
+
+  @height == other.height and (@bearing == other.bearing or @is_overhead())
+}
+
+fn Patch.is_overhead(self) -> Bool { @height == 90 }
+
 // The patch whose middle is closest to a point of the dome.
 pub fn Patch.near(point: Point) -> Patch {
   toward = dome.unproject(point)
@@ -70,22 +79,31 @@ pub fn Patch.describe(self) -> Text {
   "{side}, {@height}° up"
 }
 
-// Halos are the same on both sides of the sun, so the patches on its right stand for them all.
-const heights_per_bearing = (90 - patch_radius) / aim_step + 1
-pub const patch_count = (180 / aim_step + 1) * heights_per_bearing
+// Halos are the same on both sides of the sun, so the patches on its right stand for them all. The
+// one that's overhead belongs to no bearing, and comes last.
+const heights_per_bearing = (90 - patch_radius) / aim_step
+const overhead_number = (180 / aim_step + 1) * heights_per_bearing
+pub const patch_count = overhead_number + 1
 
 pub type PatchNumber = Int where 0 <= it < patch_count
 
-// A patch and its mirror image have the same number.
 pub fn Patch.number(self) -> PatchNumber {
+  if @is_overhead() { return overhead_number }
   @bearing.abs() / aim_step * heights_per_bearing + (@height - patch_radius) / aim_step
 }
 
 pub fn Patch.numbered(number: PatchNumber) -> Patch {
   claim result.number() == number
 
+  if number == overhead_number { return Patch { bearing: 0, height: 90 } }
   Patch {
     bearing: number / heights_per_bearing * aim_step,
     height: number % heights_per_bearing * aim_step + patch_radius,
   }
+}
+
+// A piece of sky shares its number, and so its meter readings, only with its mirror image.
+pub proof fn numbers_name_the_sky(a: Patch, b: Patch) {
+  claim (a.number() == b.number())
+    == (a.is_same_sky(b) or (a.height == b.height and a.bearing == -b.bearing))
 }

@@ -25,4 +25,20 @@ expect at(0, 90).describe() == "toward the sun, 90° up"
 expect at(180, 30).describe() == "opposite the sun, 30° up"
 
 expect Patch.numbered(at(-22, 16).number()) == at(22, 16)
-expect Patch.numbered(patch_count - 1) == at(180, 90)
+expect Patch.numbered(patch_count - 2) == at(180, 88)
+expect Patch.numbered(at(-40, 90).number()) == at(0, 90)
+
+// Claims can't follow a sine, so this ties their "same piece of sky" to where the camera points.
+test "two aims are the same piece of sky just when they point the same way" {
+  set_time_limit(2m)
+  aims = List.filled_by(180 * 41, index => at(index % 180 * 2 - 178, index / 180 * 2 + 10))
+  middles = aims.map(aim => aim.middle())
+  for later, aim in aims {
+    for earlier in 0..=later {
+      is_one_way = (middles[earlier] - middles[later]).length_squared() < 1e-12
+      if aim.is_same_sky(aims[earlier]) != is_one_way { panic("{earlier} and {later} disagree") }
+    }
+  }
+
+  expect at(0, 90).is_same_sky(at(40, 90)) and not at(0, 88).is_same_sky(at(2, 88))
+}

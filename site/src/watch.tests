@@ -1,4 +1,5 @@
-import test_tabs { css, open_tab, wait }
+import json
+import test_tabs { css, open_blank_tab, open_tab, wait }
 import ./playing { brightness, open_game, open_page, set_sun, shoot, text_of }
 
 with test_tabs
@@ -45,6 +46,23 @@ test "a saved game that breaks the rules gives way to a new one" {
   tab = open_game(9, 9, 9)
   shoot(tab, 0.0, 42.0)
   expect text_of(tab, ".chart .number") == "1"
+}
+
+test "a game that the first version saved goes on, and gets back an exposure that was a repeat" {
+  shots = [0, 40].map(bearing => {
+    json.fill(
+      `{"sun":30,"patch":{"bearing":?,"height":90},"glow":{"plates":0,"columns":0,"tumbling":0},"reading":0}`,
+      bearing,
+    )
+  })
+
+  clouds = `"hidden":{"plates":1,"columns":7,"tumbling":2},"test_cloud":{"plates":9,"columns":1,"tumbling":0}`
+  tab = open_blank_tab()
+  tab.store(:local, "game", "\{{clouds},\"photos\":[{shots.join(",")}]}")
+  tab.visit("/")
+  wait(100ms)
+  expect text_of(tab, "#film") == "5 of 6 left" and text_of(tab, ".when") == "Sun at 30°"
+  expect text_of(tab, ".kinds b") == "9 | 1 | 0"
 }
 
 test "the game goes on when the browser can't save it" {

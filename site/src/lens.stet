@@ -17,6 +17,9 @@ pub type Negative {
 }
 
 pub fn Negative.new(sky: Sky, patch: Patch) -> Negative {
+  // The game goes by these two to decide whether it may be printed.
+  claim result.sun == sky.sun and result.patch == patch
+
   Negative { sun: sky.sun, patch, light: crop(sky.light, patch) }
 }
 
@@ -30,13 +33,15 @@ fn crop(sky: Light, patch: Patch) -> Light {
   }
 }
 
-// Where each pixel of a photograph is on the dome.
+// Where each pixel of a photograph is on the dome. The corners repeat the circle's edge, since the
+// sky beyond that is still hidden, and black would leave a dark fringe when the print is scaled.
 fn points_of(patch: Patch) -> List<Point> {
   circle = patch.circle()
   up = patch.upward() * circle.radius
   right = vec2(-up.y, up.x)
   List.filled_by(size * size, pixel => {
-    circle.center + right * from_middle(pixel % size) - up * from_middle(pixel / size)
+    (across, down) = (from_middle(pixel % size), from_middle(pixel / size))
+    circle.center + (right * across - up * down) / max(1.0, vec2(across, down).length())
   })
 }
 

@@ -33,3 +33,28 @@ test "a photograph reaches ten degrees each way, and is upright and not mirrored
 
   expect photo.plates.all(level => level == 0)
 }
+
+// The margin is for the pixels that the patch's edge runs through.
+test "a negative holds none of the light from outside its patch, even in its corners" {
+  (bearing, height) = each((-40, 30), (0, 10), (180, 20), (60, 90))
+  middle = dome.direction(F64(bearing.abs()), F64(height))
+  outside = layer.paint(pixel => {
+    degrees = dome.unproject(layer.point_of(pixel)).dot(middle).acos().to_degrees()
+    vec3(1.0, 1.0, 1.0) * if degrees > 10.5 { 60_000.0 } else { 7.0 }
+  })
+
+  light = Light { clear: outside, plates: outside, columns: outside, tumbling: outside }
+  photo = crop(light, Patch { bearing, height })
+  for levels in [photo.clear, photo.plates, photo.columns, photo.tumbling] {
+    expect levels.size == 3 * size * size and levels.count(level => level != 7) == 0
+  }
+}
+
+test "each kind's light stays in its own layer of a negative" {
+  [clear, plates, columns, tumbling] = [1.0, 2.0, 3.0, 4.0].map(level => {
+    layer.paint(_ => vec3(level, level, level))
+  }) else panic("there are four")
+
+  photo = crop(Light { clear, plates, columns, tumbling }, Patch { bearing: 24, height: 20 })
+  expect [photo.clear[0], photo.plates[0], photo.columns[0], photo.tumbling[0]] == [1, 2, 3, 4]
+}

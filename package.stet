@@ -5,5 +5,10 @@ limits site
   may connect to self
   // The page can't pick the hidden cloud. It has to take the one that Game.drawn gives it.
   only site/src/game may use site/src/game.Game.new
+  // No view can peek by playing on with a copy of the game, or by reading the one that's saved.
+  only site/src/watch, site/src/game may use site/src/game.Game.photograph
+  only site/src/watch may use site/src/game.Game.unveil, Storage
+  // A game ends, or is thrown away, only by the ending's own buttons.
+  only site/src/ending may use site/src/watch.unveil, site/src/watch.start_again
 
 ui site/

@@ -43,6 +43,12 @@ pub type Game {
   }
   // The meter never misleads. The right answer agrees with every reading.
   claim every photo in @photos { photo.fits(@hidden) }
+  // No move, even one that's added later, swaps the hidden cloud or gives an exposure back.
+  claim every method { @hidden == old @hidden and @photos.starts_with(old @photos) }
+  // Once the sky is unveiled, nothing changes.
+  claim every method {
+    if old @is_unveiled { identical(self, old self) }
+  }
 
 pub Game is Json {
   is_saved = true
@@ -85,7 +91,11 @@ pub fn Game.drawn() -> Game {
   Game(clouds[Random.below(clouds.size)])
 }
 
-pub fn Game.exposures_left(self) -> Int { exposures - @photos.size }
+pub fn Game.exposures_left(self) -> Int {
+  claim result == 6 - @photos.size
+
+  exposures - @photos.size
+}
 
 fn Game.has_taken(self, sun: SunHeight, patch: Patch) -> Bool {
   @photos.any(photo => photo.sun == sun and photo.patch.is_same_sky(patch))
@@ -137,6 +147,11 @@ pub fn Game.is_hinting(self) -> Bool { not @is_unveiled and @hints.has(@photos.s
 pub fn Game.ask_for_hint(edit self) {
   claim identical(self, Game { ..old self, hints: @hints })
 
+  // A hint is given whenever the game is still on, and counted once between photographs.
+  claim @is_hinting() == not @is_unveiled
+  claim @hints
+    == if @is_unveiled or old @is_hinting() { old @hints } else { old @hints + [@photos.size] }
+
   if not @is_unveiled and not @is_hinting() { @hints.push(@photos.size) }
 }
 
@@ -180,4 +195,23 @@ pub fn Game.prints(self, negative: Negative) -> Prints? {
   }
 
   Prints { hidden: negative.light.develop(@hidden), test: negative.light.develop(@test_cloud) }
+}
+
+// Takes two veiled games that look alike, but may hide different clouds. Nothing that the page can
+// ask tells them apart, other than the hidden cloud's print.
+pub proof fn questions_keep_the_secret(
+  a: Game,
+  b: Game,
+  sun: SunHeight,
+  patch: Patch,
+  negative: Negative,
+) {
+  require not a.is_unveiled and not b.is_unveiled
+  require a.test_cloud == b.test_cloud and a.photos == b.photos and a.hints == b.hints
+
+  claim a.answer() == b.answer()
+  claim a.candidates() == b.candidates()
+  claim a.refusal(sun, patch) == b.refusal(sun, patch)
+  claim a.exposures_left() == b.exposures_left() and a.is_hinting() == b.is_hinting()
+  claim a.prints(negative)?.test == b.prints(negative)?.test
 }

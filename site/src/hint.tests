@@ -1,5 +1,4 @@
 import ./film { Light }
-import ./game { Game }
 
 const dark = Glow { plates: 0, columns: 0, tumbling: 0 }
 

@@ -17,6 +17,9 @@ pub data Cloud { plates: Shares, columns: Shares, tumbling: Shares }
 
 pub Cloud is Json
 
+// The ten is the brief's, so it doesn't come from the constant above.
+claim every cloud: Cloud { cloud.plates + cloud.columns + cloud.tumbling == 10 }
+
 // Divides a row of ten shares at two places, which may come in either order. The plates are before
 // the earlier cut, and the tumbling crystals are after the later one.
 pub fn Cloud.cut_at(one: Shares, other: Shares) -> Cloud {

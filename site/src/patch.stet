@@ -11,6 +11,9 @@ pub const sun_step = 5
 pub type SunHeight = Int where lowest_sun <= it <= highest_sun and it % sun_step == 0
 
 pub fn sun_heights() -> List<SunHeight> {
+  // A height that was left out would never be traced.
+  claim every sun: SunHeight { result.has(sun) }
+
   var heights = List<SunHeight>()
   for height in lowest_sun..=highest_sun by sun_step { heights.push(height) }
   heights

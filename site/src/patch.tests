@@ -42,3 +42,5 @@ test "two aims are the same piece of sky just when they point the same way" {
 
   expect at(0, 90).is_same_sky(at(40, 90)) and not at(0, 88).is_same_sky(at(2, 88))
 }
+
+expect sun_heights() == [5, 10, 15, 20, 25, 30, 35, 40, 45, 50, 55, 60, 65]

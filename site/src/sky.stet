@@ -16,6 +16,12 @@ pub const usual_rays = 3_000_000
 
 // Columns spread their light the widest, so they get most of the rays.
 export fn trace(sun: SunHeight, rays: Int) -> Sky {
+  // The meter reads the same light that's photographed, at the patch that it's listed under.
+  claim result.sun == sun
+  claim every number in 0..patch_count {
+    result.glows[number] == Glow.of(result.light, Patch.numbered(number))
+  }
+
   light = Light {
     clear: clear_sky(sun),
     plates: tracer.trace(:plates, sun, rays / 5),

@@ -10,6 +10,12 @@ test "the page says that it's tracing until the sky is ready" {
   expect not tab.is_visible("Tracing light with the sun at 20°…")
 }
 
+test "the tracer cuts its rest short when the sun is moved to the height that it'll do next" {
+  tab = open_page()
+  set_sun(tab, 15)
+  expect tab.value("Sun height") == "15" and tab.count(css(".progress")) == 0
+}
+
 test "the sun and both sundogs are drawn, and climb together" {
   tab = open_page()
   expect brightness(tab, 0.0, 20.0) == 255 and brightness(tab, 0.0, 32.0) < 100
@@ -34,6 +40,10 @@ test "the names follow the sun and the test cloud, and never give the hidden clo
   tab.click("Give my answer and unveil the sky")
   tab.click("Unveil it")
   expect text_of(tab, ".name") == "parhelic circle | circumhorizontal arc"
+  tab.click("Half and half")
+  expect text_of(tab, ".name") == "46° halo | parhelic circle | circumhorizontal arc"
+  tab.click("Test")
+  expect text_of(tab, ".name") == "46° halo"
 }
 
 test "the page fits a phone and a tablet, and a finger aims only as it's lifted" {

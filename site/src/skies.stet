@@ -28,8 +28,10 @@ task trace_next {
 
   sun = @next else return
 
-  // Nobody is waiting for this one yet, so the device gets a rest first.
-  if not is_on_screen(sun) { await sleep(400ms) }
+  // The device gets a rest first, for as long as nobody is waiting for this one.
+  for _ in 0..8 {
+    if not is_on_screen(sun) { await sleep(50ms) }
+  }
 
   if await worker.run(() => sky.trace(sun, sky.usual_rays)) is some(done) {
     @traced[sun] = Frozen.of(done)

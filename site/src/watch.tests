@@ -1,5 +1,5 @@
 import json
-import test_tabs { css, open_blank_tab, open_tab, wait }
+import test_tabs { BrowserTab, css, open_blank_tab, open_tab, wait }
 import ./playing { brightness, open_game, open_page, set_sun, shoot, text_of }
 
 with test_tabs
@@ -16,6 +16,26 @@ test "a photograph shows the hidden cloud inside its border, and nothing of it o
   shoot(tab, -26.0, 26.0)
   expect brightness(tab, -26.0, 20.0) > 240 and brightness(tab, -23.0, 30.0) < 70
   expect across > 100 and brightness(tab, 23.0, 30.0) == across
+}
+
+fn tops_of_ring(tab: BrowserTab) -> List<Int> {
+  [20, 25, 30].map(height => {
+    set_sun(tab, height)
+    brightness(tab, 0.0, F64(height + 23))
+  })
+}
+
+test "a photograph lies on the sky of its own sun, and not on a higher or a lower one" {
+  set_time_limit(2m)
+  tab = open_game(10, 0, 0)
+  unphotographed = tops_of_ring(tab)
+  expect unphotographed.all(level => level > 200)
+
+  // The patch takes in the top of the ring at all three heights, where plates make nothing.
+  set_sun(tab, 25)
+  shoot(tab, 0.0, 48.0)
+  [below, own, above] = tops_of_ring(tab) else panic("there are three heights")
+  expect below == unphotographed[0] and own < 70 and above == unphotographed[2]
 }
 
 test "a reload keeps the game, and comes back to the sun's latest height" {

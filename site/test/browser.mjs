@@ -1,0 +1,215 @@
+// Plays the built site in Chromium, for the scripts beside this file. They check what a page test
+// can't see: the whole document, every pixel of a canvas, and the screen as the style sheets leave it.
+import assert from "node:assert/strict"
+import { spawn } from "node:child_process"
+import { once } from "node:events"
+import { mkdtemp, readFile, rm } from "node:fs/promises"
+import { createServer } from "node:http"
+import { tmpdir } from "node:os"
+import { extname, join } from "node:path"
+import { setTimeout as sleep } from "node:timers/promises"
+
+const types = {
+  ".html": "text/html",
+  ".css": "text/css",
+  ".js": "text/javascript",
+  ".mjs": "text/javascript",
+  ".wasm": "application/wasm",
+}
+
+const keyCodes = { ArrowLeft: 37, ArrowUp: 38, ArrowRight: 39, ArrowDown: 40 }
+
+// Runs `play`, which is given a function that opens a game, and then stops all that was started.
+export async function withBrowser(play) {
+  const server = createServer(serveSite).listen(0, "127.0.0.1")
+  await once(server, "listening")
+  const url = `http://127.0.0.1:${server.address().port}/`
+  const profile = await mkdtemp(join(tmpdir(), "halos-"))
+  const flags = ["--headless", "--remote-debugging-pipe", `--user-data-dir=${profile}`]
+  // Chromium won't start as root otherwise.
+  if (process.getuid() === 0) flags.push("--no-sandbox")
+  const chromium = spawn(process.env.CHROME_PATH ?? "chromium", flags, {
+    stdio: ["ignore", "ignore", "ignore", "pipe", "pipe"],
+    timeout: 8 * 60_000,
+  })
+
+  const closed = once(chromium, "close")
+  const send = connect(chromium)
+  try {
+    await play((hidden, test) => Tab.open(send, url, hidden, test))
+  } finally {
+    await send("Browser.close").catch(() => {})
+    await closed
+    server.close()
+    await rm(profile, { recursive: true, force: true, maxRetries: 5 })
+  }
+}
+
+async function serveSite(request, response) {
+  const path = new URL(request.url, "http://site").pathname.replace(/\/$/, "/index.html")
+  const body = await readFile(join(process.env.SITE, path)).catch(() => null)
+  response.writeHead(body ? 200 : 404, { "content-type": types[extname(path)] ?? "text/plain" })
+  response.end(body)
+}
+
+// Returns a function that sends one command of the DevTools protocol, and waits for its answer.
+function connect(chromium) {
+  const waiting = new Map()
+  let sent = 0, unread = ""
+  chromium.stdio[4].setEncoding("utf8").on("data", text => {
+    const messages = (unread + text).split("\0")
+    unread = messages.pop()
+    for (const message of messages.map(JSON.parse)) waiting.get(message.id)?.(message)
+  })
+
+  chromium.on("close", () => waiting.forEach(answer => answer({ error: "Chromium has closed" })))
+  return async (method, params, sessionId) => {
+    const id = ++sent
+    chromium.stdio[3].write(JSON.stringify({ id, method, params, sessionId }) + "\0")
+    const { result, error } = await new Promise(answer => waiting.set(id, answer))
+    waiting.delete(id)
+    if (error) throw new Error(`${method}: ${JSON.stringify(error)}`)
+    return result
+  }
+}
+
+class Tab {
+  // Opens a new game, with storage of its own. A cloud is [plates, columns, tumbling].
+  static async open(send, url, hidden, test = [3, 3, 4]) {
+    const { browserContextId } = await send("Target.createBrowserContext")
+    const { targetId } = await send("Target.createTarget", { url: "about:blank", browserContextId })
+    const { sessionId } = await send("Target.attachToTarget", { targetId, flatten: true })
+    const tab = new Tab()
+    tab.send = (method, params) => send(method, params, sessionId)
+    tab.close = () => send("Target.disposeBrowserContext", { browserContextId })
+
+    const named = ([plates, columns, tumbling]) => ({ plates, columns, tumbling })
+    const game = JSON.stringify({ stet_version: 2, hidden: named(hidden), test_cloud: named(test) })
+    const source = `localStorage.game ??= ${JSON.stringify(game)}`
+    await tab.send("Page.enable")
+    await tab.send("Page.addScriptToEvaluateOnNewDocument", { source })
+    await tab.resize(1280, 800)
+    await tab.send("Page.navigate", { url })
+    await tab.settle()
+    return tab
+  }
+
+  // Calls a function in the page. It can use only its arguments and the page's own globals.
+  async run(code, ...args) {
+    const expression = `(${code})(...${JSON.stringify(args)})`
+    const options = { expression, awaitPromise: true, returnByValue: true }
+    const { result, exceptionDetails } = await this.send("Runtime.evaluate", options)
+    if (exceptionDetails) throw new Error(exceptionDetails.exception.description)
+    return result.value
+  }
+
+  async until(condition) {
+    for (let tries = 0; tries < 2400; tries++) {
+      if (await this.run(condition)) return
+      await sleep(50)
+    }
+
+    throw new Error(`this never came true: ${condition}`)
+  }
+
+  // Waits until the sky that's asked for has been traced and painted.
+  async settle() {
+    await this.#frames()
+    await this.until(() => !!document.querySelector("#dome") && !document.querySelector(".progress"))
+    await this.#frames()
+  }
+
+  async #frames() {
+    for (let frame = 0; frame < 3; frame++) await this.run(() => new Promise(requestAnimationFrame))
+  }
+
+  async resize(width, height) {
+    const device = { width, height, deviceScaleFactor: 1, mobile: false }
+    await this.send("Emulation.setDeviceMetricsOverride", device)
+  }
+
+  async click(label) {
+    await this.run(label => {
+      const controls = [...document.querySelectorAll("button:enabled, label")]
+      controls.find(control => control.textContent.trim() === label).click()
+    }, label)
+
+    await this.settle()
+  }
+
+  async slide(label, value) {
+    const steps = await this.run((label, value) => {
+      const slider = document.querySelector(`input[aria-label="${label}"]`)
+      slider.focus()
+      return (value - slider.value) / slider.step
+    }, label, value)
+
+    await this.#press(steps < 0 ? "ArrowLeft" : "ArrowRight", Math.abs(steps))
+    await this.settle()
+  }
+
+  async mix([plates, columns, tumbling]) {
+    await this.slide("Plates", 0)
+    await this.slide("Plates and columns", plates + columns)
+    await this.slide("Plates", plates)
+    const shown = await this.run(() => [...document.querySelectorAll(".kinds b")].map(b => +b.innerText))
+    assert.deepEqual(shown, [plates, columns, tumbling])
+  }
+
+  // Aims with the arrow keys. A bearing to the left of the sun is negative.
+  async aim(bearing, height) {
+    const words = await this.run(() => document.querySelector("#aim").textContent)
+    const [, degrees, side, up] = words.match(/^(?:(\d+)° )?(\w+).*, (\d+)° up$/)
+    const from = { toward: 0, opposite: 180, left: -degrees, right: +degrees }[side]
+    await this.run(() => document.querySelector("#sky").focus())
+    await this.#press(bearing < from ? "ArrowLeft" : "ArrowRight", Math.abs(bearing - from) / 2)
+    await this.#press(height < up ? "ArrowDown" : "ArrowUp", Math.abs(height - up) / 2)
+    await this.settle()
+  }
+
+  async #press(key, times) {
+    const event = { key, code: key, windowsVirtualKeyCode: keyCodes[key] }
+    for (let time = 0; time < times; time++) {
+      await this.send("Input.dispatchKeyEvent", { type: "keyDown", ...event })
+      await this.send("Input.dispatchKeyEvent", { type: "keyUp", ...event })
+    }
+  }
+
+  // Every canvas's own pixels, by its id.
+  async canvases() {
+    const packed = await this.run(() => [...document.querySelectorAll("canvas")].map(canvas => {
+      const { width, height } = canvas
+      const { data } = canvas.getContext("2d").getImageData(0, 0, width, height)
+      return [canvas.id, width, Array.from(data, byte => String.fromCharCode(byte)).join("")]
+    }).map(([id, width, bytes]) => [id, width, btoa(bytes)]))
+
+    return new Map(packed.map(([id, width, bytes]) => [id, new Picture(width, bytes)]))
+  }
+}
+
+// A square picture. A place in it goes from -1 to 1 each way, with y pointing down.
+class Picture {
+  constructor(width, base64) {
+    this.width = width
+    this.bytes = Buffer.from(base64, "base64")
+  }
+
+  // For each pixel at a place that `isChosen`, the most that any color differs from the other's.
+  gaps(other, isChosen = () => true) {
+    const gaps = []
+    const place = line => (2 * line + 1) / this.width - 1
+    for (let at = 0; at < this.bytes.length; at += 4) {
+      if (!isChosen(place((at / 4) % this.width), place(Math.floor(at / 4 / this.width)))) continue
+      const gap = color => Math.abs(this.bytes[at + color] - other.bytes[at + color])
+      gaps.push(Math.max(gap(0), gap(1), gap(2), gap(3)))
+    }
+
+    if (gaps.length === 0 || other.width !== this.width) throw new Error("nothing was compared")
+    return gaps
+  }
+
+  // How many of those pixels differ at all.
+  differences(other, isChosen) {
+    return this.gaps(other, isChosen).filter(gap => gap > 0).length
+  }
+}

@@ -1,0 +1,100 @@
+#!/usr/bin/env node
+// Before the unveiling, the page shows nothing of the hidden cloud but what's in its photographs.
+//
+// The same game is played against three hidden clouds, each of which lacks a different kind. After
+// every move, the three pages have to be the same in all their markup, and in every pixel that
+// isn't in a photograph.
+import assert from "node:assert/strict"
+import { withBrowser } from "./browser.mjs"
+
+const clouds = [[0, 5, 5], [5, 0, 5], [5, 5, 0]]
+
+// The meter reads the three clouds alike in these patches, so only the prints may tell them apart.
+const lowPatches = [[0, 58], [-16, 22], [170, 18]]
+const highPatches = [[0, 70], [-12, 26], [180, 40]]
+
+// A photograph's edge is smoothed into the pixels that it runs through.
+const margin = 1 / 352
+
+function markup() {
+  const fields = [...document.querySelectorAll("input")].map(field => [field.value, field.checked])
+  const tags = document.documentElement.outerHTML.split(/(?=<)/)
+  return [location.href, document.activeElement.tagName, JSON.stringify(fields), ...tags, "the end"]
+}
+
+// The camera's frame, on a dome of radius 1.
+function viewfinder() {
+  const frame = document.querySelector(".viewfinder circle").getBBox()
+  const { e, f } = document.querySelector(".viewfinder").transform.baseVal[0].matrix
+  const radius = document.querySelector(".horizon").r.baseVal.value
+  return { x: e / radius, y: f / radius, radius: frame.width / 2 / radius }
+}
+
+await withBrowser(async open => {
+  const tabs = await Promise.all(clouds.map(cloud => open(cloud)))
+  const inEach = step => Promise.all(tabs.map(step))
+  const photos = []
+  let sun = 20
+
+  async function move(name, step) {
+    await inEach(step)
+    const [page, ...otherPages] = await inEach(tab => tab.run(markup))
+    for (const other of otherPages) {
+      page.forEach((part, at) => assert.equal(other[at], part, `the markup differs after ${name}`))
+    }
+
+    const [pictures, ...otherPictures] = await inEach(tab => tab.canvases())
+    for (const others of otherPictures) {
+      for (const [id, picture] of pictures) compare(id, picture, others.get(id), name)
+    }
+  }
+
+  function compare(id, picture, other, name) {
+    const where = `in #${id} after ${name}`
+    if (id.startsWith("hidden-")) return assert(picture.differences(other) > 0, `no print ${where}`)
+
+    const circles = id === "dome" ? photos.filter(photo => photo.sun === sun) : []
+    const isIn = circle => (x, y) => Math.hypot(x - circle.x, y - circle.y) < circle.radius + margin
+    const isVeiled = (x, y) => !circles.some(circle => isIn(circle)(x, y))
+    assert.equal(picture.differences(other, isVeiled), 0, `the hidden cloud shows ${where}`)
+    for (const circle of circles) {
+      assert(picture.differences(other, isIn(circle)) > 0, `a photograph is missing ${where}`)
+    }
+  }
+
+  async function moveSun(height) {
+    sun = height
+    await move(`moving the sun to ${height}°`, tab => tab.slide("Sun height", height))
+  }
+
+  async function photograph([bearing, height]) {
+    await inEach(tab => tab.aim(bearing, height))
+    photos.push({ sun, ...await tabs[0].run(viewfinder) })
+    await move(`photograph ${photos.length}`, tab => tab.click("Take photograph"))
+  }
+
+  const click = label => move(`clicking "${label}"`, tab => tab.click(label))
+  const mix = cloud => move(`mixing ${cloud}`, tab => tab.mix(cloud))
+
+  await move("opening", () => {})
+  await click("Hint")
+
+  // One of the three games now has the right answer, and mustn't say so.
+  await mix(clouds[0])
+  await click("Give my answer and unveil the sky")
+  await click("Keep looking")
+
+  for (const patch of lowPatches) await photograph(patch)
+  await click("Hint")
+  await mix(clouds[1])
+  await moveSun(30)
+  for (const patch of highPatches) await photograph(patch)
+  await click("Hint")
+  for (const height of [25, 20, 35]) await moveSun(height)
+
+  // The pages are told apart once there's something to tell.
+  await mix(clouds[2])
+  await inEach(tab => tab.click("Give my answer and unveil the sky"))
+  const endings = await inEach(tab => tab.run(markup))
+  assert.equal(new Set(endings.map(parts => parts.join(""))).size, 3, "the endings should differ")
+})

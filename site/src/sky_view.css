@@ -32,8 +32,9 @@ canvas {
   inset: 0;
 }
 
-#unveiled.shows-halves { clip-path: inset(0 50% 0 0) }
-#unveiled.shows-test { clip-path: inset(0 100% 0 0) }
+/* These have to win over the unveiling too, or the captions would be wrong until it ends. */
+#unveiled.shows-halves { clip-path: inset(0 50% 0 0) !important }
+#unveiled.shows-test { clip-path: inset(0 100% 0 0) !important }
 
 .seam {
   position: absolute;

@@ -177,19 +177,54 @@ class Tab {
 
   // Every canvas's own pixels, by its id.
   async canvases() {
-    const packed = await this.run(() => [...document.querySelectorAll("canvas")].map(canvas => {
-      const { width, height } = canvas
-      const { data } = canvas.getContext("2d").getImageData(0, 0, width, height)
-      return [canvas.id, width, Array.from(data, byte => String.fromCharCode(byte)).join("")]
-    }).map(([id, width, bytes]) => [id, width, btoa(bytes)]))
-
-    return new Map(packed.map(([id, width, bytes]) => [id, new Picture(width, bytes)]))
+    const packed = await this.run(`() => [...document.querySelectorAll("canvas")].map(${pack})`)
+    return new Map(packed.map(canvas => [canvas.id, new Picture(canvas)]))
   }
+
+  // What the screen shows where an element is, with all that lies over it and under it.
+  async screenshot(selector) {
+    const clip = await this.run(selector => {
+      const { x, y, width, height } = document.querySelector(selector).getBoundingClientRect()
+      return { x: x + scrollX, y: y + scrollY, width, height, scale: 1 }
+    }, selector)
+
+    const { data } = await this.send("Page.captureScreenshot", { clip })
+    return new Picture(await this.run(`png => (${unpack})(png).then(${pack})`, data))
+  }
+
+  // Skips to the end of each animation and transition that has one, unless it's been paused.
+  async finishAnimations() {
+    await this.run(() => document.getAnimations().forEach(motion => {
+      const ends = motion.effect.getComputedTiming().endTime < Infinity
+      if (ends && motion.playState !== "paused") motion.finish()
+    }))
+  }
+
+  async setReducedMotion(isReduced) {
+    const value = isReduced ? "reduce" : "no-preference"
+    const features = [{ name: "prefers-reduced-motion", value }]
+    await this.send("Emulation.setEmulatedMedia", { features })
+  }
+}
+
+// These two run in the page.
+function pack(canvas) {
+  const { id, width, height } = canvas
+  const { data } = canvas.getContext("2d").getImageData(0, 0, width, height)
+  return { id, width, base64: btoa(Array.from(data, byte => String.fromCharCode(byte)).join("")) }
+}
+
+async function unpack(png) {
+  const bytes = Uint8Array.from(atob(png), letter => letter.charCodeAt(0))
+  const image = await createImageBitmap(new Blob([bytes]))
+  const canvas = new OffscreenCanvas(image.width, image.height)
+  canvas.getContext("2d").drawImage(image, 0, 0)
+  return canvas
 }
 
 // A square picture. A place in it goes from -1 to 1 each way, with y pointing down.
 class Picture {
-  constructor(width, base64) {
+  constructor({ width, base64 }) {
     this.width = width
     this.bytes = Buffer.from(base64, "base64")
   }

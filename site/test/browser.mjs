@@ -45,9 +45,13 @@ export async function withBrowser(play) {
   }
 }
 
+// Files with these extensions, such as ".wasm", are served as if they were missing.
+export const withheld = new Set()
+
 async function serveSite(request, response) {
   const path = new URL(request.url, "http://site").pathname.replace(/\/$/, "/index.html")
-  const body = await readFile(join(process.env.SITE, path)).catch(() => null)
+  const file = await readFile(join(process.env.SITE, path)).catch(() => null)
+  const body = withheld.has(extname(path)) ? null : file
   response.writeHead(body ? 200 : 404, { "content-type": types[extname(path)] ?? "text/plain" })
   response.end(body)
 }
@@ -175,6 +179,16 @@ class Tab {
     }
   }
 
+  // The camera's frame, on a dome of radius 1.
+  viewfinder() {
+    return this.run(() => {
+      const frame = document.querySelector(".viewfinder circle").r.baseVal.value
+      const { e, f } = document.querySelector(".viewfinder").transform.baseVal[0].matrix
+      const dome = document.querySelector(".horizon").r.baseVal.value
+      return { x: e / dome, y: f / dome, radius: frame / dome }
+    })
+  }
+
   // Every canvas's own pixels, by its id.
   async canvases() {
     const packed = await this.run(`() => [...document.querySelectorAll("canvas")].map(${pack})`)
@@ -222,11 +236,17 @@ async function unpack(png) {
   return canvas
 }
 
-// A square picture. A place in it goes from -1 to 1 each way, with y pointing down.
+// A place in a square picture goes from -1 to 1 each way, with y pointing down.
 class Picture {
   constructor({ width, base64 }) {
     this.width = width
     this.bytes = Buffer.from(base64, "base64")
+  }
+
+  // How green the middle pixel is, from 0 to 255.
+  brightness() {
+    const rows = this.bytes.length / 4 / this.width
+    return this.bytes[4 * (Math.floor(rows / 2) * this.width + Math.floor(this.width / 2)) + 1]
   }
 
   // For each pixel at a place that `isChosen`, the most that any color differs from the other's.

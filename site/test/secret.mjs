@@ -22,14 +22,6 @@ function markup() {
   return [location.href, document.activeElement.tagName, JSON.stringify(fields), ...tags, "the end"]
 }
 
-// The camera's frame, on a dome of radius 1.
-function viewfinder() {
-  const frame = document.querySelector(".viewfinder circle").getBBox()
-  const { e, f } = document.querySelector(".viewfinder").transform.baseVal[0].matrix
-  const radius = document.querySelector(".horizon").r.baseVal.value
-  return { x: e / radius, y: f / radius, radius: frame.width / 2 / radius }
-}
-
 await withBrowser(async open => {
   const tabs = await Promise.all(clouds.map(cloud => open(cloud)))
   const inEach = step => Promise.all(tabs.map(step))
@@ -69,7 +61,7 @@ await withBrowser(async open => {
 
   async function photograph([bearing, height]) {
     await inEach(tab => tab.aim(bearing, height))
-    photos.push({ sun, ...await tabs[0].run(viewfinder) })
+    photos.push({ sun, ...await tabs[0].viewfinder() })
     await move(`photograph ${photos.length}`, tab => tab.click("Take photograph"))
   }
 

@@ -45,6 +45,18 @@ test "the meters give each cloud's reading, and say which way the test cloud is 
   expect bars(tab, 1) == (7, 7) and text_of(tab, ".verdict") == "Meters agree"
 }
 
+test "each print and each meter is under its own cloud's name" {
+  tab = open_game(1, 7, 2)
+  shoot(tab, 0.0, 44.0)
+  expect text_of(tab, ".meter small") == "Hidden | Test"
+  expect tab.name_of(css(".meter:nth-child(2)")) == "Hidden: 7 of 8 bars"
+  expect tab.name_of(css(".meter:nth-child(3)")) == "Test: 6 of 8 bars"
+  for (heading, id) in [("Hidden", "hidden-1"), ("Test", "test-1")] {
+    above = tab.bounding_box(css(".headings span", text: heading))
+    expect above.x.is_near(tab.bounding_box(css("#{id}")).x, 2.0)
+  }
+}
+
 test "an earlier photograph is developed again after a reload, and leads back to its sky" {
   tab = open_game(1, 7, 2)
   shoot(tab, 0.0, 42.0)

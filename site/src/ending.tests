@@ -41,6 +41,7 @@ test "an answer that a meter contradicts is asked about first, and can be taken 
   expect text_of(tab, "#score") == "6 of 10 shares right, with 1 photograph and 0 hints."
   expect text_of(tab, ".recipe")
     == "10 plates, 0 columns, 0 tumbling | 6 plates, 3 columns, 1 tumbling"
+  expect text_of(tab, "figcaption b") == "Hidden | Yours"
   expect unveiled_brightness(tab, 0.0, 43.0) < 70 and brightness(tab, 0.0, 43.0) > 200
 }
 

@@ -1,6 +1,6 @@
 import json
 import test_tabs { BrowserTab, css, open_blank_tab, open_tab, wait }
-import ./playing { brightness, open_game, open_page, set_sun, shoot, text_of }
+import ./playing { aim, brightness, open_game, open_page, set_sun, shoot, text_of }
 
 with test_tabs
 
@@ -60,6 +60,28 @@ test "two tabs share one roll of film" {
   wait(100ms)
   expect text_of(first, ".chart .number") == "1 | 2 | 3"
   expect text_of(second, ".chart .number") == "1 | 2 | 3"
+}
+
+test "two tabs that reach for the last exposure get one photograph, and share one ending" {
+  set_time_limit(2m)
+  first = open_game(1, 7, 2)
+  for shot in 0..5 { shoot(first, F64(shot) * 20.0, 30.0) }
+  second = open_page()
+  aim(first, -40.0, 30.0)
+  aim(second, -80.0, 30.0)
+  first.press("enter")
+  second.press("enter")
+  wait(100ms)
+  expect text_of(second, "#film") == "0 of 6 left"
+  second.click(css("#hidden-6"))
+  expect text_of(second, "#aim") == "40° left, 30° up"
+
+  playing.mix(first, 1, 7)
+  second.click("Give my answer and unveil the sky")
+  wait(100ms)
+  for tab in [first, second] {
+    expect text_of(tab, "#score") == "10 of 10 shares right, with 6 photographs and 0 hints."
+  }
 }
 
 test "a saved game that breaks the rules gives way to a new one" {

@@ -86,6 +86,20 @@ test "the ending lasts through a reload, and a new sky starts afresh" {
   expect tab.texts(css(".recipe"))[0] != "10 plates, 0 columns, 0 tumbling"
 }
 
+test "Enter that's held down on the way into a new sky takes no photograph" {
+  tab = open_page()
+  tab.click(unveil_button)
+  tab.click("Unveil it")
+  tab.focus("Watch a new sky")
+  tab.key_down("enter")
+  tab.key_repeat("enter")
+  tab.key_up("enter")
+  expect tab.is_focused(css("#sky")) and text_of(tab, "#film") == "6 of 6 left"
+
+  tab.press("enter")
+  expect text_of(tab, "#film") == "5 of 6 left"
+}
+
 test "each new sky is drawn afresh" {
   set_time_limit(2m)
   tab = open_page()

@@ -141,6 +141,17 @@ class Tab {
     await this.settle()
   }
 
+  // Presses Enter wherever the focus is, and lets it repeat once the page has settled.
+  async holdEnter() {
+    const event = { key: "Enter", code: "Enter", windowsVirtualKeyCode: 13, text: "\r" }
+    for (const autoRepeat of [false, true]) {
+      await this.send("Input.dispatchKeyEvent", { type: "keyDown", autoRepeat, ...event })
+      await this.settle()
+    }
+
+    await this.send("Input.dispatchKeyEvent", { type: "keyUp", ...event })
+  }
+
   async slide(label, value) {
     const steps = await this.run((label, value) => {
       const slider = document.querySelector(`input[aria-label="${label}"]`)

@@ -1,0 +1,62 @@
+#!/usr/bin/env node
+// A button does its own job and nothing else, however it's pressed.
+//
+// One game for each way of pressing goes through every button that the page has. After each press,
+// they all have to agree with a game whose buttons get a bare click event, and no other input.
+import assert from "node:assert/strict"
+import { withBrowser, withheld } from "./browser.mjs"
+
+const route = [
+  "Try again",
+  "How to play",
+  "Back to the sky",
+  "Hint",
+  "Take photograph",
+  "Show this on the sky",
+  "Give my answer and unveil the sky",
+  "Keep looking",
+  "Give my answer and unveil the sky",
+  "Unveil it",
+  "Half and half",
+  "Test",
+  "Hidden",
+  "Watch a new sky",
+]
+
+// Each of these presses the button that has the focus.
+const ways = {
+  "a bare click": tab => tab.run(() => document.activeElement.click()),
+  "a held Enter": tab => tab.holdEnter(),
+}
+
+// Gives one button the focus, and returns the names of them all.
+function focusOn(name) {
+  const buttons = [...document.querySelectorAll("button")]
+  const names = buttons.map(button => button.title || button.textContent.trim())
+  buttons[names.indexOf(name)].focus()
+  return names
+}
+
+const words = () => document.body.innerText
+
+await withBrowser(async open => {
+  const tabs = await Promise.all(Object.keys(ways).map(() => open([10, 0, 0])))
+  const inEach = step => Promise.all(tabs.map(step))
+
+  withheld.add(".wasm")
+  await inEach(tab => tab.send("Page.reload"))
+  await inEach(tab => tab.until(() => !!document.querySelector(".progress button")))
+  withheld.clear()
+
+  for (const name of route) {
+    const [names] = await inEach(tab => tab.run(focusOn, name))
+    assert.deepEqual(names.filter(other => !route.includes(other)), [], "a button is never pressed")
+
+    await inEach((tab, at) => Object.values(ways)[at](tab))
+    await inEach(tab => tab.settle())
+    const pages = await inEach(tab => tab.run(words))
+    Object.keys(ways).forEach((way, at) => {
+      assert.equal(pages[at], pages[0], `${way} on "${name}" does something else`)
+    })
+  }
+})

@@ -50,7 +50,8 @@ pub view SkyView() {
     on.keydown.right.prevent={watch.aim_at(watch.aim.turned(1, 0))}
     on.keydown.up.prevent={watch.aim_at(watch.aim.turned(0, 1))}
     on.keydown.down.prevent={watch.aim_at(watch.aim.turned(0, -1))}
-    on.keydown.enter={watch.photograph()}
+    // A held Enter may have begun on a button that has since handed the focus to the dome.
+    on.keydown.enter={if not event.repeat { watch.photograph() }}
   >
     <canvas id="dome" width={layer.height} height={layer.height}></canvas>
     if watch.game.answer() is some(answer) { <Unveiled answer={answer}/> }

@@ -141,6 +141,22 @@ class Tab {
     await this.settle()
   }
 
+  // Clicks an element's middle with the mouse, so that whatever is around it hears the pointer too.
+  async mouseClick(selector) {
+    const middle = await this.run(selector => {
+      const element = document.querySelector(selector)
+      element.scrollIntoView({ block: "nearest" })
+      const { x, y, width, height } = element.getBoundingClientRect()
+      return { x: x + width / 2, y: y + height / 2 }
+    }, selector)
+
+    for (const type of ["mousePressed", "mouseReleased"]) {
+      await this.send("Input.dispatchMouseEvent", { type, button: "left", clickCount: 1, ...middle })
+    }
+
+    await this.settle()
+  }
+
   // Presses Enter wherever the focus is, and lets it repeat once the page has settled.
   async holdEnter() {
     const event = { key: "Enter", code: "Enter", windowsVirtualKeyCode: 13, text: "\r" }

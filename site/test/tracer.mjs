@@ -13,7 +13,10 @@ await withBrowser(async open => {
   await tab.until(() => document.body?.innerText.includes("The ray tracer couldn't be loaded."))
 
   withheld.clear()
-  await tab.click("Try again")
+  const frame = await tab.viewfinder()
+  await tab.mouseClick(".progress button")
+  assert.deepEqual(await tab.viewfinder(), frame, `"Try again" shouldn't move the camera`)
+
   const after = await tab.canvases()
   for (const id of ["dome", "hidden-1", "test-1"]) {
     assert.equal(after.get(id).differences(before.get(id)), 0, `#${id} should be as it was`)

@@ -27,6 +27,7 @@ const route = [
 const ways = {
   "a bare click": tab => tab.run(() => document.activeElement.click()),
   "a held Enter": tab => tab.holdEnter(),
+  "the mouse": tab => tab.mouseClick(":focus"),
 }
 
 // Gives one button the focus, and returns the names of them all.

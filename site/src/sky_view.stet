@@ -140,7 +140,10 @@ view Progress() {
   <div class="progress" role="status">
     if skies.has_failed {
       <p>"The ray tracer couldn't be loaded."</p>
-      <button on.click={skies.try_again()}>"Try again"</button>
+      // The dome would take this press for an aim.
+      <button on.pointerdown={event.stop_propagation()} on.click={skies.try_again()}>
+        "Try again"
+      </button>
     } else {
       <span class="spinner"></span>
       <p>"Tracing light with the sun at {watch.sun}°…"</p>

@@ -1,4 +1,8 @@
+import json
 import test_tabs { BrowserTab, css, wait }
+import ./game { Game }
+import ./meter { Glow }
+import ./patch { Patch }
 import ./playing { brightness, mix, open_game, open_page, place_of, set_sun, shoot, text_of }
 
 with test_tabs
@@ -98,6 +102,43 @@ test "Enter that's held down on the way into a new sky takes no photograph" {
 
   tab.press("enter")
   expect text_of(tab, "#film") == "5 of 6 left"
+}
+
+// Has another tab save a new game, with one photograph.
+fn play_on_elsewhere(tab: BrowserTab, is_heard: Bool) {
+  var other = Game.drawn()
+  other.photograph(
+    20,
+    Patch { bearing: 0, height: 90 },
+    Glow { plates: 0, columns: 0, tumbling: 0 },
+  )
+  tab.store(:local, "game", json.encode(other), is_heard: is_heard)
+  wait(100ms)
+}
+
+test "a question that's left open goes when another tab plays on" {
+  tab = open_game(10, 0, 0)
+  tab.click(unveil_button)
+  expect tab.count(css("dialog")) == 1
+  play_on_elsewhere(tab, is_heard: true)
+  expect tab.count(css("dialog")) == 0 and tab.count(css("#result")) == 0
+}
+
+test "a tab that's behind doesn't unveil the game that another has gone on to" {
+  tab = open_game(10, 0, 0)
+  tab.click(unveil_button)
+  play_on_elsewhere(tab, is_heard: false)
+  tab.click("Unveil it")
+  expect text_of(tab, "#film") == "5 of 6 left" and tab.count(css("#result")) == 0
+}
+
+test "a tab that's behind doesn't throw away the game that another has gone on to" {
+  tab = open_game(10, 0, 0)
+  tab.click(unveil_button)
+  tab.click("Unveil it")
+  play_on_elsewhere(tab, is_heard: false)
+  tab.click("Watch a new sky")
+  expect text_of(tab, "#film") == "5 of 6 left" and tab.count(css("#result")) == 0
 }
 
 test "each new sky is drawn afresh" {

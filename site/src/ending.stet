@@ -14,6 +14,7 @@ pub view UnveilButton() {
 }
 
 fn unveil() {
+  seen = watch.game
   if doubt() is some(reason) {
     is_sure = await dialog.confirm(
       "Unveil the sky now?",
@@ -25,7 +26,7 @@ fn unveil() {
     if not is_sure { return }
   }
 
-  watch.unveil()
+  watch.unveil(seen)
   Window.focus("result")
   Window.scroll_into_view("sky")
 }

@@ -163,10 +163,19 @@ pub fn Game.mix(edit self, cloud: Cloud) {
   if not @is_unveiled { @test_cloud = cloud }
 }
 
-pub fn Game.unveil(edit self) {
-  claim identical(self, Game { ..old self, is_unveiled: true })
+// `seen` is the game that the player chose to answer. Another tab may have played on since.
+pub fn Game.unveil(edit self, seen: Game) {
+  claim @is_unveiled == (old @is_unveiled or old self == seen)
+  claim identical(self, Game { ..old self, is_unveiled: @is_unveiled })
 
   @is_unveiled = true
+}
+
+// A game gives way to the next only once it's over.
+pub fn Game.followed_by(self, next: Game) -> Game {
+  claim result == if @is_unveiled { next } else { self }
+
+  next
 }
 
 pub fn Game.answer(self) -> Cloud? {

@@ -47,7 +47,7 @@ test "unveiling gives the answer, and ends the game" {
   game.mix(Cloud.cut_at(5, 7))
   expect game.answer() is none
 
-  game.unveil()
+  game.unveil(copy game)
   game.mix(secret)
   expect game.answer() == secret and game.test_cloud == Cloud.cut_at(5, 7)
   expect game.refusal(20, at(0)) == :unveiled
@@ -105,7 +105,7 @@ test "a game from the first version goes on as it was, less any repeat of the pa
   expect json.try_decode<Game>(saved(`"hints":[0,2]`, [(20, 0, 90), (25, 40, 90)])) == game
   repeated = [(20, 0, 90), (20, 40, 90), (25, 40, 90)]
   expect json.try_decode<Game>(saved(`"hints":[0,3]`, repeated)) == game
-  game.unveil()
+  game.unveil(copy game)
   expect json.try_decode<Game>(saved(`"hints":[0,3],"is_unveiled":true`, repeated)) == game
 }
 

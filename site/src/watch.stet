@@ -78,14 +78,15 @@ pub fn mix(mixture: Cloud) { @saved.change(game => game.mix(mixture)) }
 // Sets the sun and the camera as they were for a photograph, so that it shows on the dome.
 pub fn look_back(photo: Photo) { (@sun, @aim) = (photo.sun, photo.patch) }
 
-pub fn unveil() {
-  @saved.change(game => game.unveil())
+pub fn unveil(seen: Game) {
+  @saved.change(game => game.unveil(seen))
   @showing = :hidden
 }
 
 pub fn show(choice: Showing) { @showing = choice }
 
 pub fn start_again() {
-  @saved.set(Game.drawn())
+  next = Game.drawn()
+  @saved.change(game => game = game.followed_by(next))
   (@sun, @aim) = (first_sun, first_aim)
 }

@@ -7,13 +7,15 @@ import ./crystals { ShareRow }
 import ./watch { Showing }
 
 pub view UnveilButton() {
-  <button class="unveil" on.click={await unveil()}>
+  <button class="unveil" on.click={unveil()}>
     <Icon name={icons.eye}/>
     "Give my answer and unveil the sky"
   </button>
 }
 
-fn unveil() {
+action unveil() {
+  skip if running
+
   seen = watch.game
   if doubt() is some(reason) {
     is_sure = await dialog.confirm(
@@ -27,8 +29,16 @@ fn unveil() {
   }
 
   watch.unveil(seen)
+  if not watch.game.is_unveiled { return }
   Window.focus("result")
   Window.scroll_into_view("sky")
+}
+
+// If another tab plays on, the question is about a game that's gone.
+task withdraw_question {
+  restart on watch.game
+
+  unveil.stop()
 }
 
 fn start_again() {

@@ -168,14 +168,14 @@ pub fn Game.unveil(edit self, seen: Game) {
   claim @is_unveiled == (old @is_unveiled or old self == seen)
   claim identical(self, Game { ..old self, is_unveiled: @is_unveiled })
 
-  @is_unveiled = true
+  if self == seen { @is_unveiled = true }
 }
 
 // A game gives way to the next only once it's over.
 pub fn Game.followed_by(self, next: Game) -> Game {
   claim result == if @is_unveiled { next } else { self }
 
-  next
+  if @is_unveiled { next } else { self }
 }
 
 pub fn Game.answer(self) -> Cloud? {

@@ -114,3 +114,14 @@ test "the game goes on when the browser can't save it" {
   shoot(tab, 40.0, 42.0)
   expect text_of(tab, ".chart .number") == "1 | 2"
 }
+
+test "a game that's ahead of its last save can still be ended, and followed by another" {
+  tab = open_game(10, 0, 0)
+  tab.set_storage_full(true)
+  shoot(tab, 0.0, 44.0)
+  tab.click("Give my answer and unveil the sky")
+  tab.click("Unveil it")
+  expect text_of(tab, "#score") == "3 of 10 shares right, with 1 photograph and 0 hints."
+  tab.click("Watch a new sky")
+  expect text_of(tab, "#film") == "6 of 6 left"
+}

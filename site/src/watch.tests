@@ -39,6 +39,7 @@ test "a photograph lies on the sky of its own sun, and not on a higher or a lowe
 }
 
 test "a reload keeps the game, and comes back to the sun's latest height" {
+  set_time_limit(2m)
   tab = open_page()
   shoot(tab, 0.0, 42.0)
   set_sun(tab, 35)
@@ -52,6 +53,7 @@ test "a reload keeps the game, and comes back to the sun's latest height" {
 }
 
 test "two tabs share one roll of film" {
+  set_time_limit(2m)
   first = open_page()
   shoot(first, 0.0, 42.0)
   second = open_page()

@@ -92,6 +92,21 @@ test "a saved game that breaks the rules gives way to a new one" {
   expect text_of(tab, ".chart .number") == "1"
 }
 
+// Unveils the sky, and says what was hidden.
+fn give_up(tab: BrowserTab) -> Text {
+  tab.click("Give my answer and unveil the sky")
+  tab.click("Unveil it")
+  tab.texts(css(".recipe"))[0]
+}
+
+test "clearing the browser's storage doesn't bring back a cloud that's been unveiled" {
+  tab = open_page()
+  first = give_up(tab)
+  tab.store(:local, "game", none)
+  wait(100ms)
+  expect give_up(tab) != first
+}
+
 test "a game that the first version saved goes on, and gets back an exposure that was a repeat" {
   shots = [0, 40].map(bearing => {
     json.fill(

@@ -107,6 +107,22 @@ test "clearing the browser's storage doesn't bring back a cloud that's been unve
   expect give_up(tab) != first
 }
 
+// A page test's random numbers are the same on every run, and these don't repeat by chance.
+test "however the save is lost, and however often, the next cloud is drawn afresh" {
+  set_time_limit(2m)
+  is_heard = each(true, false)
+  tab = open_page()
+  var previous = give_up(tab)
+  losses: List<Text?> = [none, "not JSON", playing.saved_game(9, 9, 9), `{"stet_version":99}`]
+  for saved in losses {
+    tab.store(:local, "game", saved, is_heard: is_heard)
+    if is_heard { wait(100ms) } else { tab.click("Watch a new sky") }
+    hidden = give_up(tab)
+    expect hidden != previous
+    previous = hidden
+  }
+}
+
 test "a game that the first version saved goes on, and gets back an exposure that was a repeat" {
   shots = [0, 40].map(bearing => {
     json.fill(

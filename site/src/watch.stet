@@ -11,9 +11,17 @@ const first_sun = 20
 const first_aim = Patch { bearing: 24, height: 20 }
 
 // The game is saved at every change, so a reload neither loses it nor gives the exposures back.
-var first_game = Game.drawn()
-live saved = storage.slot("game", @first_game)
+// The spare one stands in whenever there's no save that can be read.
+var spare_game = Game.drawn()
+live saved = storage.slot("game", @spare_game)
 pub live game = @saved.value
+
+// A saved game may have begun as the spare, whose cloud is then no longer a secret.
+task renew_spare {
+  restart on @saved.found
+
+  if @saved.found is not none { @spare_game = Game.drawn() }
+}
 
 pub var sun: SunHeight = @game.photos.last()?.sun else first_sun
 pub var aim = first_aim

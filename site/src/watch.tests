@@ -116,7 +116,10 @@ test "however the save is lost, and however often, the next cloud is drawn afres
   losses: List<Text?> = [none, "not JSON", playing.saved_game(9, 9, 9), `{"stet_version":99}`]
   for saved in losses {
     tab.store(:local, "game", saved, is_heard: is_heard)
-    if is_heard { wait(100ms) } else { tab.click("Watch a new sky") }
+    wait(100ms)
+
+    // An open page holds on to its game, unless it hears that the save has been removed.
+    if not is_heard or saved is not none { tab.click("Watch a new sky") }
     hidden = give_up(tab)
     expect hidden != previous
     previous = hidden

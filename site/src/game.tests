@@ -109,6 +109,12 @@ test "a game from the first version goes on as it was, less any repeat of the pa
   expect json.try_decode<Game>(saved(`"hints":[0,3],"is_unveiled":true`, repeated)) == game
 }
 
+test "a hint that the first version had used up doesn't come back when a repeat is dropped" {
+  text = saved(`"hints":[2]`, [(20, 0, 90), (20, 40, 90), (25, 40, 20)])
+  game = json.decode<Game>(text)
+  expect game.hints == [1] and not game.is_hinting()
+}
+
 test "a saved game is read only if it keeps the rules" {
   version = `"stet_version":2`
   seven = List.filled_by(7, shot => (20, 2 * shot, 20))

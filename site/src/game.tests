@@ -115,6 +115,35 @@ test "a hint that the first version had used up doesn't come back when a repeat 
   expect game.hints == [1] and not game.is_hinting()
 }
 
+type Move = hint | overhead | low | climb
+
+test "a game from the first version is what the same moves would make today" (
+  moves: List<Move>,
+  is_unveiled: Bool,
+) {
+  var today = Game(secret), sun = 20, shots = List<(Int, Int, Int)>(), hints = List<Int>()
+  today.mix(Cloud.cut_at(1, 1))
+  for move in moves {
+    match move {
+      :hint => {
+        today.ask_for_hint()
+        if not hints.has(shots.size) { hints.push(shots.size) }
+      }
+      :overhead | :low if shots.size < 6 => {
+        patch = Patch { bearing: 2 * shots.size, height: if move == :overhead { 90 } else { 20 } }
+        today.photograph(sun, patch, plates_only)
+        shots.push((sun, patch.bearing, patch.height))
+      }
+      :overhead | :low => {}
+      :climb => sun = min(sun + 5, 65)
+    }
+  }
+
+  if is_unveiled { today.unveil(copy today) }
+  fields = `"hints":` + json.encode(hints) + `,"is_unveiled":` + json.encode(is_unveiled)
+  expect json.decode<Game>(saved(fields, shots)) == today
+}
+
 test "a saved game is read only if it keeps the rules" {
   version = `"stet_version":2`
   seven = List.filled_by(7, shot => (20, 2 * shot, 20))

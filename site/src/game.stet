@@ -54,12 +54,16 @@ pub Game is Json {
   is_saved = true
   version = 2
 
-  // A photograph that repeated another is dropped, which gives its exposure back.
+  // The moves are played again, so a photograph that repeated another gives its exposure back.
   fn upgrade(take old: GameV1) -> Game {
     var game = Game(old.hidden)
-    for photo in old.photos { game.photograph(photo.sun, photo.patch, photo.glow) }
-    hints = old.hints.map(taken => min(taken, game.photos.size))
-    Game { ..game, test_cloud: old.test_cloud, is_unveiled: old.is_unveiled, hints }
+    for taken, photo in old.photos {
+      if old.hints.has(taken) { game.ask_for_hint() }
+      game.photograph(photo.sun, photo.patch, photo.glow)
+    }
+
+    if old.hints.has(old.photos.size) { game.ask_for_hint() }
+    Game { ..game, test_cloud: old.test_cloud, is_unveiled: old.is_unveiled }
   }
 }
 

@@ -74,6 +74,7 @@ await withBrowser(async open => {
   await game.click("Unveil it")
   await game.until(() => !!document.querySelector("#unveiled"))
   await game.run(() => { document.querySelector("#unveiled").getAnimations()[0].currentTime = 1500 })
+  await check("Half and half", "The hidden cloud", "Your test cloud", "during the unveiling")
   await check("Test", "Your test cloud", "Your test cloud", "during the unveiling")
   await game.run(() => document.querySelector("#unveiled").getAnimations().forEach(it => it.finish()))
   await checkEachButton("after the unveiling")

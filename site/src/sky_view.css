@@ -11,10 +11,11 @@ canvas {
   display: block;
   width: 100%;
   border-radius: 50%;
-  transition: opacity 0.3s;
 }
 
-.waiting canvas { opacity: 0.3 }
+/* The two skies fade as one picture, or one would show through the other. */
+.skies { transition: opacity 0.3s }
+.waiting .skies { opacity: 0.3 }
 
 .progress {
   position: absolute;
@@ -32,8 +33,8 @@ canvas {
   inset: 0;
 }
 
-/* These have to win over the unveiling too, or the captions would be wrong until it ends. */
-#unveiled.shows-halves { clip-path: inset(0 50% 0 0) !important }
+/* These have to win over the unveiling too, or the captions and the exposure would be wrong. */
+#unveiled.shows-halves { clip-path: inset(0 50% 0 0) !important; filter: none !important }
 #unveiled.shows-test { clip-path: inset(0 100% 0 0) !important }
 
 .seam {
@@ -45,7 +46,7 @@ canvas {
 @media (prefers-reduced-motion: no-preference) {
   #unveiled {
     clip-path: inset(0);
-    transition: clip-path 0.6s, opacity 0.3s;
+    transition: clip-path 0.6s;
     animation: unveil 2.2s ease-in;
   }
 }

@@ -53,8 +53,10 @@ pub view SkyView() {
     // A held Enter may have begun on a button that has since handed the focus to the dome.
     on.keydown.enter={if not event.repeat { watch.photograph() }}
   >
-    <canvas id="dome" width={layer.height} height={layer.height}></canvas>
-    if watch.game.answer() is some(answer) { <Unveiled answer={answer}/> }
+    <div class="skies">
+      <canvas id="dome" width={layer.height} height={layer.height}></canvas>
+      if watch.game.answer() is some(answer) { <Unveiled answer={answer}/> }
+    </div>
     <Chart>
       if @shows_names and skies.current is not none { <Names/> }
       if watch.hinted_patch is some(patch) { <HintRing patch={patch}/> }

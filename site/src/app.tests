@@ -1,4 +1,4 @@
-import test_tabs { css, open_blank_tab, open_tab, wait }
+import test_tabs { BrowserTab, css, open_blank_tab, open_tab, wait }
 import ./playing { brightness, mix, open_game, open_page, place_of, set_sun, text_of }
 
 with test_tabs
@@ -61,6 +61,23 @@ test "the page fits a phone and a tablet, and a finger aims only as it's lifted"
 
   tab.click("Take photograph")
   expect not tab.overflows_horizontally(css("html"))
+}
+
+// Whether the dome's disc reaches any of the captions, or the switch below it.
+fn dome_covers_words(tab: BrowserTab) -> Bool {
+  dome = tab.bounding_box(css("#dome"))
+  radius = dome.width / 2.0
+  (x, y) = (dome.x + radius, dome.y + radius)
+  tab.bounding_boxes(css(".captions b, .captions small, .names")).any(box => {
+    (x - x.clamp(box.x, box.x + box.width)).hypot(y - y.clamp(box.y, box.y + box.height)) < radius
+  })
+}
+
+test "the dome leaves its captions clear on a phone that's on its side" {
+  tab = open_page()
+  tab.click("Take photograph")
+  tab.resize(844, 390)
+  expect not dome_covers_words(tab)
 }
 
 test "the instructions open, and close by their button or by Escape" {

@@ -80,6 +80,24 @@ test "the dome leaves its captions clear on a phone that's on its side" {
   expect not dome_covers_words(tab)
 }
 
+// The widths take in both sides of each change of layout.
+test "in a window of any shape, the dome leaves its captions clear and nothing spills sideways" {
+  set_time_limit(2m)
+  tab = open_page()
+  tab.click("Take photograph")
+  var spoiled = List<(Int, Int)>()
+  for width in [320, 568, 736, 737, 768, 932, 1120, 1121, 1440, 2560] {
+    for height in [300, 360, 430, 520, 700, 1440] {
+      tab.resize(width, height)
+      if dome_covers_words(tab) or tab.overflows_horizontally(css("html")) {
+        spoiled.push((width, height))
+      }
+    }
+  }
+
+  expect spoiled == []
+}
+
 test "the instructions open, and close by their button or by Escape" {
   tab = open_page()
   tab.click("How to play")

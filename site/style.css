@@ -62,11 +62,13 @@ p { margin: 0 }
   gap: 0.75rem;
 }
 
+/* In a short window, the stage is wider than its dome, which leaves room for the captions. */
 .stage {
+  --dome-width: calc(100dvh - 6rem);
   position: relative;
   align-self: center;
   justify-self: center;
-  width: min(100%, 100dvh - 6rem);
+  width: min(100%, max(var(--dome-width), 28rem));
 }
 
 .panel {
@@ -89,5 +91,5 @@ p { margin: 0 }
   main { grid-template-columns: minmax(0, 1fr); gap: 0.75rem; padding-inline: 0.75rem }
   .controls { display: contents }
   .controls > header { order: -2 }
-  .stage { position: relative; top: 0; grid-area: auto; order: -1; width: 100%; margin: 0 }
+  .stage { --dome-width: 100%; position: relative; top: 0; grid-area: auto; order: -1; width: 100%; margin: 0 }
 }

@@ -71,7 +71,7 @@ text {
   font-size: 12.5px;
 }
 
-@media (max-width: 46rem) {
+@media (max-width: 46rem), (max-height: 30rem) {
   .place { font-size: 17px }
   .name text { font-size: 18px }
   .number { font-size: 17px }

@@ -1,5 +1,7 @@
 .dome {
   position: relative;
+  max-width: var(--dome-width);
+  margin-inline: auto;
   aspect-ratio: 1;
   border-radius: 50%;
   background: radial-gradient(circle at 50% 80%, #2b4a7c, #14254a 70%);
@@ -58,7 +60,7 @@ canvas {
 
 .captions {
   position: absolute;
-  inset: -1rem 0 auto;
+  inset: -2rem 0 auto;
   display: flex;
   justify-content: space-between;
 }
@@ -70,7 +72,7 @@ canvas {
 
 .names {
   position: absolute;
-  bottom: -1rem;
+  bottom: -1.5rem;
   left: 0;
   color: var(--muted-foreground);
 }

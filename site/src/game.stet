@@ -107,6 +107,14 @@ fn Game.has_taken(self, sun: SunHeight, patch: Patch) -> Bool {
 
 // Why this photograph can't be taken, or none if it can.
 pub fn Game.refusal(self, sun: SunHeight, patch: Patch) -> Refusal? {
+  // The reason is true, and the player is told to aim elsewhere only if that would be enough.
+  spec has_film = @photos.size < 6
+  spec has_passed = any photo in @photos { photo.sun > sun }
+  claim (result == :unveiled) == @is_unveiled
+  claim if result == :no_film { not has_film }
+  claim if result == :sun_has_passed { has_passed }
+  claim if result == :already_taken { has_film and not has_passed }
+
   if @is_unveiled { return :unveiled }
   if @exposures_left() == 0 { return :no_film }
   if @photos.any(photo => photo.sun > sun) { return :sun_has_passed }
@@ -152,9 +160,9 @@ pub fn Game.ask_for_hint(edit self) {
   claim identical(self, Game { ..old self, hints: @hints })
 
   // A hint is given whenever the game is still on, and counted once between photographs.
+  spec is_counted = any taken in old @hints { taken == (old @photos).size }
   claim @is_hinting() == not @is_unveiled
-  claim @hints
-    == if @is_unveiled or old @is_hinting() { old @hints } else { old @hints + [@photos.size] }
+  claim @hints == if @is_unveiled or is_counted { old @hints } else { old @hints + [@photos.size] }
 
   if not @is_unveiled and not @is_hinting() { @hints.push(@photos.size) }
 }
@@ -208,6 +216,11 @@ pub fn Game.prints(self, negative: Negative) -> Prints? {
   }
 
   Prints { hidden: negative.light.develop(@hidden), test: negative.light.develop(@test_cloud) }
+}
+
+// Every new game looks the same, whichever cloud it hides.
+pub proof fn new_games_keep_the_secret(one: Cloud, other: Cloud) {
+  claim Game { ..Game(one), hidden: other } == Game(other)
 }
 
 // Takes two veiled games that look alike, but may hide different clouds. Nothing that the page can

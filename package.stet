@@ -8,6 +8,12 @@ limits site
   // No view can peek by playing on with a copy of the game, or by reading the one that's saved.
   only site/src/watch, site/src/game may use site/src/game.Game.photograph
   only site/src/watch may use site/src/game.Game.unveil, Storage
+  // Nor can one dig the cloud out of a game's JSON, or put one there. Only the slot reads and writes it.
+  only site/src/watch may use json.encode, json.encode_to, json.encode_raw, json.any_encode
+  only site/src/watch may use json.encode_deep, json.encode_deep_to, json.as_text
+  only site/src/watch may use json.fill, json.fill_raw, json.Writer.put
+  only site/src/watch may use json.decode, json.try_decode, json.decode_strict, json.decode_saved
+  only site/src/watch may use json.Node.decode, json.Node.decode_strict, json.RawJson.decode, json.get
   // A game ends, or is thrown away, only by the ending's own buttons.
   only site/src/ending may use site/src/watch.unveil, site/src/watch.start_again
 

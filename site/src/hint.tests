@@ -30,23 +30,32 @@ test "there's no hint when no patch would help" {
 }
 
 // Plays every game in which the hidden cloud is one of `clouds`, and returns the most photographs
-// that any of them still needs.
-fn longest_game(clouds: [Cloud], sky: Sky) -> Int {
-  if clouds.size <= 1 { return 0 }
-  glow = sky.glow(best_patch(clouds, sky) else panic("these clouds can't be told apart"))
-  var longest = 0
+// that any of them still needs. Before each hint, the sun may stay at the first of `skies` or climb
+// to any other. `known` has the answers so far, by the clouds and the number of skies.
+fn longest_game(
+  clouds: List<Cloud>,
+  skies: [Sky],
+  edit known: Map<(List<Cloud>, Int), Int>,
+) -> Int {
+  if clouds.size <= 1 or skies.is_empty() { return 0 }
+  if known.get((clouds, skies.size)) is some(answer) { return answer }
+
+  var longest = longest_game(clouds, skies[1..], edit known)
+  glow = skies[0].glow(best_patch(clouds, skies[0]) else panic("these clouds can't be told apart"))
   for bars in 0..=meter.bar_count {
-    longest = max(longest, longest_game(clouds.filter(cloud => glow.reading(cloud) == bars), sky))
+    left = clouds.filter(cloud => glow.reading(cloud) == bars)
+    longest = max(longest, 1 + longest_game(left, skies, edit known))
   }
 
-  1 + longest
+  known[(clouds, skies.size)] = longest
+  longest
 }
 
-test "at any one height of the sun, following the hints settles every cloud in six exposures" {
+test "however the sun climbs, following the hints settles every cloud in six exposures" {
   set_time_limit(5m)
-  for sun in patch.sun_heights() {
-    expect longest_game(cloud.all_clouds(), sky.trace(sun, sky.usual_rays)) <= 6
-  }
+  skies = patch.sun_heights().map(sun => sky.trace(sun, sky.usual_rays))
+  var known = Map<(List<Cloud>, Int), Int>()
+  expect longest_game(cloud.all_clouds(), skies, edit known) <= 6
 }
 
 test "each hint that's followed rules out a candidate, and the hidden cloud is the last one left" {

@@ -110,10 +110,11 @@ pub fn Game.refusal(self, sun: SunHeight, patch: Patch) -> Refusal? {
   // The reason is true, and the player is told to aim elsewhere only if that would be enough.
   spec has_film = @photos.size < 6
   spec has_passed = any photo in @photos { photo.sun > sun }
+  spec is_repeat = any photo in @photos { photo.sun == sun and photo.patch.is_same_sky(patch) }
   claim (result == :unveiled) == @is_unveiled
   claim if result == :no_film { not has_film }
   claim if result == :sun_has_passed { has_passed }
-  claim if result == :already_taken { has_film and not has_passed }
+  claim if result == :already_taken { has_film and not has_passed and is_repeat }
 
   if @is_unveiled { return :unveiled }
   if @exposures_left() == 0 { return :no_film }

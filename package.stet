@@ -8,7 +8,7 @@ limits site
   // No view can peek by playing on with a copy of the game, or by reading the one that's saved.
   only site/src/watch, site/src/game may use site/src/game.Game.photograph
   only site/src/watch may use site/src/game.Game.unveil, Storage
-  // Nor can one dig the cloud out of a game's JSON, or put one there. Only the slot reads and writes it.
+  // Nor can one dig the cloud out of a game's JSON, or put one there.
   only site/src/watch may use json.encode, json.encode_to, json.encode_raw, json.any_encode
   only site/src/watch may use json.encode_deep, json.encode_deep_to, json.as_text
   only site/src/watch may use json.fill, json.fill_raw, json.Writer.put

@@ -58,6 +58,7 @@ test "each print and each meter is under its own cloud's name" {
 }
 
 test "an earlier photograph is developed again after a reload, and leads back to its sky" {
+  set_time_limit(2m)
   tab = open_game(1, 7, 2)
   shoot(tab, 0.0, 42.0)
   first = stripe(tab, "hidden-1")

@@ -241,6 +241,30 @@ class Tab {
     }))
   }
 
+  // Adds a rule to the page's styles, and returns a function that takes the latest one off again.
+  async addStyle(rule) {
+    await this.run(rule => {
+      const sheet = new CSSStyleSheet()
+      sheet.replaceSync(rule)
+      document.adoptedStyleSheets.push(sheet)
+    }, rule)
+
+    return () => this.run(() => { document.adoptedStyleSheets.pop() })
+  }
+
+  // From now on, an animation moves only by `goToMoment`.
+  async holdAnimations() {
+    await this.addStyle("*, ::before, ::after { animation-play-state: paused !important }")
+  }
+
+  // Sets each animation that has an end to this part of its way, from 0 to 1.
+  async goToMoment(part) {
+    await this.run(part => document.getAnimations().forEach(motion => {
+      const { endTime } = motion.effect.getComputedTiming()
+      if (motion instanceof CSSAnimation && endTime < Infinity) motion.currentTime = part * endTime
+    }), part)
+  }
+
   async setReducedMotion(isReduced) {
     const value = isReduced ? "reduce" : "no-preference"
     const features = [{ name: "prefers-reduced-motion", value }]
@@ -276,18 +300,23 @@ class Picture {
     return this.bytes[4 * (Math.floor(rows / 2) * this.width + Math.floor(this.width / 2)) + 1]
   }
 
-  // For each pixel at a place that `isChosen`, the most that any color differs from the other's.
-  gaps(other, isChosen = () => true) {
-    const gaps = []
+  // Each place that `isChosen`, with the most that any color there differs from the other's.
+  compare(other, isChosen = () => true) {
+    const pixels = []
     const place = line => (2 * line + 1) / this.width - 1
     for (let at = 0; at < this.bytes.length; at += 4) {
-      if (!isChosen(place((at / 4) % this.width), place(Math.floor(at / 4 / this.width)))) continue
+      const x = place((at / 4) % this.width), y = place(Math.floor(at / 4 / this.width))
+      if (!isChosen(x, y)) continue
       const gap = color => Math.abs(this.bytes[at + color] - other.bytes[at + color])
-      gaps.push(Math.max(gap(0), gap(1), gap(2), gap(3)))
+      pixels.push({ x, y, gap: Math.max(gap(0), gap(1), gap(2), gap(3)) })
     }
 
-    if (gaps.length === 0 || other.width !== this.width) throw new Error("nothing was compared")
-    return gaps
+    if (pixels.length === 0 || other.width !== this.width) throw new Error("nothing was compared")
+    return pixels
+  }
+
+  gaps(other, isChosen) {
+    return this.compare(other, isChosen).map(pixel => pixel.gap)
   }
 
   // How many of those pixels differ at all.

@@ -12,31 +12,18 @@ const cloud = [3, 5, 2]
 const prints = { hidden: "#hidden-1", test: "#test-1", swap: "#test-1 { order: -1 }" }
 const skies = { hidden: "#unveiled", test: "#dome", swap: "#unveiled { visibility: hidden }" }
 
-function addStyle(rule) {
-  const sheet = new CSSStyleSheet()
-  sheet.replaceSync(rule)
-  document.adoptedStyleSheets.push(sheet)
-}
-
-function goToMoment(part) {
-  for (const motion of document.getAnimations()) {
-    const { endTime } = motion.effect.getComputedTiming()
-    if (motion instanceof CSSAnimation && endTime < Infinity) motion.currentTime = part * endTime
-  }
-}
-
 await withBrowser(async open => {
   const tab = await open(cloud, cloud)
   await tab.setReducedMotion(false)
-  await tab.run(addStyle, "* { animation-play-state: paused !important }")
+  await tab.holdAnimations()
 
   // Shows the test cloud's canvas where the hidden cloud's was, and expects no change.
   async function compare({ hidden, test, swap }, when) {
     await tab.finishAnimations()
     const before = await tab.screenshot(hidden)
-    await tab.run(addStyle, swap)
+    const swapBack = await tab.addStyle(swap)
     const after = await tab.screenshot(test)
-    await tab.run(() => { document.adoptedStyleSheets.pop() })
+    await swapBack()
 
     // The smoothed rim is left out.
     const wrong = before.differences(after, (x, y) => Math.hypot(x, y) < 0.95)
@@ -48,7 +35,7 @@ await withBrowser(async open => {
   await tab.click("Half and half")
 
   for (const part of [0.1, 0.5, 0.9, 1]) {
-    await tab.run(goToMoment, part)
+    await tab.goToMoment(part)
     await compare(prints, `at ${part} of the developing`)
     await compare(skies, `at ${part} of the unveiling`)
   }

@@ -1,8 +1,8 @@
 #!/usr/bin/env node
-// Wherever the two clouds are side by side, the screen gives them the same exposure.
+// The screen gives the two clouds the same exposure, whichever sky is chosen, at every moment.
 //
 // The mixture is right, so any difference is the style sheets' doing. Each animation is held at
-// several moments.
+// several moments, under every button that chooses a sky.
 import assert from "node:assert/strict"
 import { withBrowser } from "./browser.mjs"
 
@@ -32,15 +32,23 @@ await withBrowser(async open => {
 
   await tab.click("Take photograph")
   await tab.click("Give my answer and unveil the sky")
-  await tab.click("Half and half")
+  const choices = await tab.run(() => {
+    return [...document.querySelectorAll(".segmented button")].map(button => button.textContent)
+  })
 
-  for (const part of [0.1, 0.5, 0.9, 1]) {
+  assert(choices.includes("Hidden"), "the buttons that choose a sky weren't found")
+  for (const part of [0, 0.1, 0.3, 0.5, 0.7, 0.9, 1]) {
     await tab.goToMoment(part)
     await compare(prints, `at ${part} of the developing`)
-    await compare(skies, `at ${part} of the unveiling`)
-  }
+    for (const choice of choices) {
+      await tab.click(choice)
+      await compare(skies, `in "${choice}", at ${part} of the unveiling`)
 
-  // This is how the dome is dimmed while another height of the sun is traced.
-  await tab.run(() => document.querySelector("#sky").classList.add("waiting"))
-  await compare(skies, "while it waits for the tracer")
+      // This is how the dome is dimmed while another height of the sun is traced.
+      const toggleWaiting = () => document.querySelector("#sky").classList.toggle("waiting")
+      await tab.run(toggleWaiting)
+      await compare(skies, `in "${choice}", at ${part} of the unveiling, while it's dimmed`)
+      await tab.run(toggleWaiting)
+    }
+  }
 })

@@ -30,14 +30,33 @@ canvas {
 
 .unveiled { cursor: default }
 
-#unveiled {
+/* How far the opening's edge is from the sun, in widths of the dome. At rest it's off the dome. */
+@property --reach {
+  syntax: "<percentage>";
+  inherits: false;
+  initial-value: 100%;
+}
+
+#unveiled, .rim {
+  --around-sun: 100% 100% at 50% var(--sun);
   position: absolute;
   inset: 0;
 }
 
-/* These have to win over the unveiling too, or the captions and the exposure would be wrong. */
-#unveiled.shows-halves { clip-path: inset(0 50% 0 0) !important; filter: none !important }
-#unveiled.shows-test { clip-path: inset(0 100% 0 0) !important }
+/* The other two choices skip the opening, or their captions would be wrong. */
+#unveiled.shows-hidden { mask: radial-gradient(var(--around-sun), #000 var(--reach), #0000 0) }
+#unveiled.shows-halves { clip-path: inset(0 50% 0 0) }
+#unveiled.shows-test { clip-path: inset(0 100% 0 0) }
+
+.rim.shows-hidden {
+  border-radius: 50%;
+  background: radial-gradient(
+    var(--around-sun),
+    transparent calc(var(--reach) - 1.5px),
+    #f2f6ff calc(var(--reach) - 0.5px) calc(var(--reach) + 0.5px),
+    transparent calc(var(--reach) + 1.5px)
+  );
+}
 
 .seam {
   position: absolute;
@@ -49,13 +68,13 @@ canvas {
   #unveiled {
     clip-path: inset(0);
     transition: clip-path 0.6s;
-    animation: unveil 2.2s ease-in;
   }
+
+  #unveiled, .rim { animation: unveil 2.2s ease-in }
 }
 
 @keyframes unveil {
-  from { clip-path: circle(0 at 50% var(--sun)); filter: brightness(2.2) }
-  to { clip-path: circle(100% at 50% var(--sun)) }
+  from { --reach: 0% }
 }
 
 .captions {

@@ -101,7 +101,7 @@ fn paint_test_sky() {
 }
 
 // The hidden cloud's whole sky lies over the test cloud's. The style sheet opens it out from the
-// sun.
+// sun, with a rim at its edge, which is all there is to see if the answer is right.
 view Unveiled(answer: Cloud) {
   task repaint {
     restart on skies.current?.sun, answer
@@ -112,14 +112,18 @@ view Unveiled(answer: Cloud) {
   }
 
   sun = dome.project(dome.direction(0.0, F64(watch.sun)))
+  from_top = (sun.y + 1.0) * 50.0
 
   <canvas
     id="unveiled"
     class="shows-{watch.showing.name}"
-    style.--sun="{(sun.y + 1.0) * 50.0}%"
+    style.--sun="{from_top}%"
     width={layer.height}
     height={layer.height}
   ></canvas>
+
+  // The rim stays here, unseen, under the other choices. Drawn afresh, it would start again.
+  <div class="rim shows-{watch.showing.name}" style.--sun="{from_top}%"></div>
   if watch.showing == :halves { <div class="seam"></div> }
 }
 

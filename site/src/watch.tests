@@ -161,3 +161,33 @@ test "a game that's ahead of its last save can still be ended, and followed by a
   tab.click("Watch a new sky")
   expect text_of(tab, "#film") == "6 of 6 left"
 }
+
+// The sun's height and the aim.
+fn view_of(tab: BrowserTab) -> Text { "{tab.value("Sun height")}: {text_of(tab, "#aim")}" }
+
+const first_view = "20: 24° right, 20° up"
+
+test "a tab starts afresh when another begins a game, and shows the hidden sky when it ends" {
+  set_time_limit(2m)
+  first = open_game(5, 3, 2)
+  aim(first, -60.0, 30.0)
+  _ = give_up(first)
+  second = open_page()
+  first.click("Test")
+  set_sun(first, 65)
+  second.click("Watch a new sky")
+  wait(100ms)
+  expect view_of(first) == first_view
+
+  set_sun(first, 40)
+  second.click("Take photograph")
+  wait(100ms)
+  expect text_of(first, ".when") == "Sun at 20°" and first.value("Sun height") == "40"
+  second.click("Give my answer and unveil the sky")
+
+  // The new cloud is drawn at random, so its meter may or may not agree.
+  if second.is_visible("Unveil it") { second.click("Unveil it") }
+  wait(100ms)
+  expect first.value("Sun height") == "40" and text_of(first, "[aria-pressed=true]") == "Hidden"
+  expect text_of(first, ".captions b") == "The hidden cloud"
+}

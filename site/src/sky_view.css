@@ -48,6 +48,8 @@ canvas {
 #unveiled.shows-halves { clip-path: inset(0 50% 0 0) }
 #unveiled.shows-test { clip-path: inset(0 100% 0 0) }
 
+.rim { pointer-events: none }
+
 .rim.shows-hidden {
   border-radius: 50%;
   background: radial-gradient(

@@ -58,7 +58,7 @@ pub fn place_of(tab: BrowserTab, bearing: F64, height: F64) -> (F64, F64) {
 
 pub fn aim(tab: BrowserTab, bearing: F64, height: F64) {
   (x, y) = place_of(tab, bearing, height)
-  tab.point_at(css("#dome"), x, y)
+  tab.point_at(css("#sky"), x, y)
   tab.pointer_down()
   tab.pointer_up()
 }

@@ -1,5 +1,10 @@
 import json
+import random
 import test_tabs { BrowserTab, css, open_blank_tab, open_tab, wait }
+import ./cloud { Cloud }
+import ./game { Game }
+import ./meter { Glow }
+import ./patch { Patch }
 import ./playing { aim, brightness, open_game, open_page, set_sun, shoot, text_of }
 
 with test_tabs
@@ -190,4 +195,87 @@ test "a tab starts afresh when another begins a game, and shows the hidden sky w
   wait(100ms)
   expect first.value("Sun height") == "40" and text_of(first, "[aria-pressed=true]") == "Hidden"
   expect text_of(first, ".captions b") == "The hidden cloud"
+}
+
+const same_cloud = Cloud { plates: 5, columns: 3, tumbling: 2 }
+
+type Move = photograph | hint | mix | unveil | new_sky
+
+fn play(edit other: Game, move: Move) {
+  patch = Patch { bearing: 2 * other.photos.size, height: 60 }
+  match move {
+    :photograph => other.photograph(20, patch, Glow { plates: 0, columns: 0, tumbling: 0 })
+    :hint => other.ask_for_hint()
+    :mix => other.mix(Cloud.cut_at(other.photos.size, 7))
+    :unveil => other.unveil(copy other)
+    :new_sky => other = other.followed_by(Game(same_cloud))
+  }
+}
+
+// Every game hides the same cloud, so a tab that has missed some saves may find one that looks just
+// like the game that it left.
+test "whatever another tab does, and however much is missed, only a new game moves the view" {
+  set_time_limit(5m)
+  tab = open_game(5, 3, 2)
+  var other = Game(same_cloud), rng = random.new(1), kinds = Set<(Bool, Bool, Bool)>()
+  for _ in 0..50 {
+    was_over = other.is_unveiled
+    set_sun(tab, 25)
+    aim(tab, -60.0, 30.0)
+    if was_over { tab.click("Test") }
+
+    var is_new = false
+    for _ in 0..=rng.below(5) {
+      move = Move.all[rng.below(Move.all.size)]
+      is_new = is_new or (move == :new_sky and other.is_unveiled)
+      play(edit other, move)
+    }
+
+    tab.store(:local, "game", json.encode(other))
+    wait(100ms)
+    kinds.add((was_over, is_new, other.is_unveiled))
+    if other.is_unveiled {
+      expect tab.value("Sun height") == if is_new { "20" } else { "25" }
+      expect text_of(tab, "[aria-pressed=true]")
+        == if was_over and not is_new { "Test" } else { "Hidden" }
+    } else {
+      expect view_of(tab) == if is_new { first_view } else { "25: 60° left, 30° up" }
+    }
+  }
+
+  // The eighth kind would be a game that's veiled again.
+  expect kinds.size == 7
+}
+
+test "a tab that's behind doesn't take the old game's sun into a new game's first photograph" {
+  set_time_limit(2m)
+  tab = open_game(5, 3, 2)
+  set_sun(tab, 25)
+  var other = Game(same_cloud)
+  for move in [Move.unveil, :new_sky] { play(edit other, move) }
+  tab.store(:local, "game", json.encode(other), is_heard: false)
+  tab.click("Take photograph")
+  wait(100ms)
+  expect text_of(tab, "#film") == "6 of 6 left" and view_of(tab) == first_view
+}
+
+test "the game that follows a lost save starts afresh too" {
+  set_time_limit(2m)
+  tab = open_game(5, 3, 2)
+  set_sun(tab, 25)
+  if each(true, false) { shoot(tab, -60.0, 30.0) } else { _ = give_up(tab) }
+  tab.store(:local, "game", none)
+  wait(100ms)
+  expect view_of(tab) == first_view
+}
+
+// Until something is saved, each tab has a spare game with a cloud of its own.
+test "the very first move in another tab leaves this tab's sun and aim alone" {
+  set_time_limit(2m)
+  (first, second) = (open_page(), open_page())
+  set_sun(first, 25)
+  aim(first, -60.0, 30.0)
+  second.click("Take photograph")
+  wait(100ms)
+  expect text_of(first, "#film") == "5 of 6 left" and view_of(first) == "25: 60° left, 30° up"
 }

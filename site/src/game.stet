@@ -31,6 +31,8 @@ pub type Game {
   pub readonly is_unveiled: Bool = false,
   // How many photographs had been taken when each hint was asked for.
   pub readonly hints: List<Int> = [],
+  // How many games came before. A tab that has missed some saves can tell two games apart by this.
+  earlier_games: Int = 0,
 }
   claim @photos.size <= exposures
   // The sun never goes back down, and no piece of sky is photographed twice at one height of it.
@@ -45,6 +47,8 @@ pub type Game {
   claim every photo in @photos { photo.fits(@hidden) }
   // No move, even one that's added later, swaps the hidden cloud or gives an exposure back.
   claim every method { @hidden == old @hidden and @photos.starts_with(old @photos) }
+  // No move can be mistaken for a new game.
+  claim every method { @goes_on_from(old self) }
   // Once the sky is unveiled, nothing changes.
   claim every method {
     if old @is_unveiled { identical(self, old self) }
@@ -186,9 +190,28 @@ pub fn Game.unveil(edit self, seen: Game) {
 
 // A game gives way to the next only once it's over.
 pub fn Game.followed_by(self, next: Game) -> Game {
-  claim result == if @is_unveiled { next } else { self }
+  claim result
+    == if @is_unveiled { Game { ..next, earlier_games: result.earlier_games } } else { self }
+  claim if @is_unveiled { result.earlier_games == @earlier_games + 1 }
 
-  if @is_unveiled { next } else { self }
+  if @is_unveiled { Game { ..next, earlier_games: @earlier_games + 1 } } else { self }
+}
+
+// Whether this is still the game that was seen, though moves may have been made since. The count
+// starts over if the save is lost, but then the photographs go, or the veil comes back.
+pub fn Game.goes_on_from(self, seen: Game) -> Bool {
+  @earlier_games == seen.earlier_games
+    and @photos.starts_with(seen.photos)
+    and (@is_unveiled or not seen.is_unveiled)
+}
+
+// Takes a game as a tab last saw it, and any moment of the next game. However alike the two look,
+// they're never taken for one.
+pub proof fn a_new_game_is_noticed(seen: Game, ended: Game, next: Game, now: Game) {
+  require ended.goes_on_from(seen) and ended.is_unveiled
+  require now.goes_on_from(ended.followed_by(next))
+
+  claim not now.goes_on_from(seen)
 }
 
 pub fn Game.answer(self) -> Cloud? {
@@ -232,6 +255,7 @@ pub proof fn questions_keep_the_secret(
   sun: SunHeight,
   patch: Patch,
   negative: Negative,
+  seen: Game,
 ) {
   require not a.is_unveiled and not b.is_unveiled
   require a.test_cloud == b.test_cloud and a.photos == b.photos and a.hints == b.hints
@@ -241,4 +265,7 @@ pub proof fn questions_keep_the_secret(
   claim a.refusal(sun, patch) == b.refusal(sun, patch)
   claim a.exposures_left() == b.exposures_left() and a.is_hinting() == b.is_hinting()
   claim a.prints(negative)?.test == b.prints(negative)?.test
+  claim if a.earlier_games == b.earlier_games {
+    a.goes_on_from(seen) == b.goes_on_from(seen) and seen.goes_on_from(a) == seen.goes_on_from(b)
+  }
 }

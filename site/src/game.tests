@@ -153,3 +153,10 @@ test "a saved game is read only if it keeps the rules" {
   expect json.try_decode<Game>(saved(version, [(25, 0, 20), (20, 2, 20)])) is none
   expect json.try_decode<Game>(saved(version, [(20, 0, 90), (20, 40, 90)])) is none
 }
+
+test "a game that was saved before games were counted opens as it was" {
+  var game = Game(secret)
+  game.mix(Cloud.cut_at(1, 1))
+  game.photograph(20, at(24), plates_only)
+  expect json.try_decode<Game>(saved(`"stet_version":2`, [(20, 24, 20)])) == game
+}

@@ -35,6 +35,17 @@ pub table Showing | label: Str {
 
 pub var showing = Showing.hidden
 
+var last_seen = @game
+
+// Whichever tab begins a game, this one starts afresh. No sky can be chosen until the game is
+// unveiled, so its ending opens on the hidden one.
+task meet_new_game {
+  restart on @game
+
+  if not @game.goes_on_from(@last_seen) { (@sun, @aim, @showing) = (first_sun, first_aim, :hidden) }
+  @last_seen = @game
+}
+
 pub live refusal = @game.refusal(@sun, @aim)
 
 pub live clouds_showing: List<Cloud> = match (@game.answer(), @showing) {
@@ -72,8 +83,10 @@ pub fn aim_at(patch: Patch) { @aim = patch }
 
 pub fn photograph() {
   sky = skies.current else return
-  (height, patch, glow) = (sky.sun, @aim, sky.glow(@aim))
-  @saved.change(game => game.photograph(height, patch, glow))
+  (seen, height, patch, glow) = (@game, sky.sun, @aim, sky.glow(@aim))
+
+  // If this tab has missed the start of a new game, its sun was set for the old one.
+  @saved.change(game => if game.goes_on_from(seen) { game.photograph(height, patch, glow) })
 }
 
 pub fn ask_for_hint() {
@@ -86,15 +99,10 @@ pub fn mix(mixture: Cloud) { @saved.change(game => game.mix(mixture)) }
 // Sets the sun and the camera as they were for a photograph, so that it shows on the dome.
 pub fn look_back(photo: Photo) { (@sun, @aim) = (photo.sun, photo.patch) }
 
-pub fn unveil(seen: Game) {
-  @saved.change(game => game.unveil(seen))
-  @showing = :hidden
-}
-
+pub fn unveil(seen: Game) { @saved.change(game => game.unveil(seen)) }
 pub fn show(choice: Showing) { @showing = choice }
 
 pub fn start_again() {
   next = Game.drawn()
   @saved.change(game => game = game.followed_by(next))
-  (@sun, @aim) = (first_sun, first_aim)
 }

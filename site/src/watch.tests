@@ -212,21 +212,33 @@ fn play(edit other: Game, move: Move) {
   }
 }
 
+// Runs of moves. The first few skip from a game to its twin, veiled and then unveiled, which chance
+// seldom does.
+fn runs_of_moves() -> List<List<Move>> {
+  var runs: List<List<Move>> = [[:unveil, :new_sky], [:unveil, :new_sky, :unveil]]
+  runs.push([:new_sky, :unveil, :new_sky, :unveil])
+  var rng = random.new(1)
+  for _ in 0..50 {
+    runs.push(List.filled_by(1 + rng.below(5), _ => Move.all[rng.below(Move.all.size)]))
+  }
+
+  runs
+}
+
 // Every game hides the same cloud, so a tab that has missed some saves may find one that looks just
 // like the game that it left.
 test "whatever another tab does, and however much is missed, only a new game moves the view" {
   set_time_limit(5m)
   tab = open_game(5, 3, 2)
-  var other = Game(same_cloud), rng = random.new(1), kinds = Set<(Bool, Bool, Bool)>()
-  for _ in 0..50 {
+  var other = Game(same_cloud), kinds = Set<(Bool, Bool, Bool)>()
+  for moves in runs_of_moves() {
     was_over = other.is_unveiled
     set_sun(tab, 25)
     aim(tab, -60.0, 30.0)
     if was_over { tab.click("Test") }
 
     var is_new = false
-    for _ in 0..=rng.below(5) {
-      move = Move.all[rng.below(Move.all.size)]
+    for move in moves {
       is_new = is_new or (move == :new_sky and other.is_unveiled)
       play(edit other, move)
     }

@@ -102,6 +102,7 @@ test "the instructions open, and close by their button or by Escape" {
   tab = open_page()
   tab.click("How to play")
   expect text_of(tab, "dialog ul b") == "Flat plates | Level columns | Tumbling crystals"
+  expect tab.has_text(css("dialog"), "The two sides of the sun are alike")
   tab.click("Back to the sky")
   expect tab.count(css("dialog")) == 0
   tab.click("How to play")

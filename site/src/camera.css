@@ -26,3 +26,4 @@ output {
 }
 
 .hint { color: var(--match) }
+.warning { color: var(--gold) }

@@ -28,7 +28,12 @@ pub view Camera() {
       </button>
     </div>
     <p id="advice" role="status">
-      if shows_hint() {
+      if watch.mirrored_photo is some(index) {
+        <span class="warning">
+          "This mirrors photograph {index + 1}. Halos are the same on both sides of the sun, so it "
+          "would show nothing new."
+        </span>
+      } else if shows_hint() {
         <span class="hint">{hint_text(watch.candidates.size)}</span>
       } else {
         {advice(watch.refusal)}

@@ -1,5 +1,5 @@
 import test_tabs { css, open_tab, wait }
-import ./playing { aim, gap_between, open_page, place_of, set_sun, shoot, text_of }
+import ./playing { aim, gap_between, open_game, open_page, place_of, set_sun, shoot, text_of }
 
 with test_tabs
 
@@ -73,4 +73,77 @@ test "the film runs out after six photographs" {
   tab.press("enter")
   expect text_of(tab, ".chart .number") == "1 | 2 | 3 | 4 | 5 | 6"
   expect tab.is_disabled("Take photograph")
+}
+
+const usual_advice = "Click the sky to aim. After a photograph, the sun can only stay or climb."
+
+fn warning(number: Int) -> Text {
+  "This mirrors photograph {number}. Halos are the same on both sides of the sun, so it would show nothing new."
+}
+
+test "a photograph's mirror image is warned of, ahead of a hint, and can still be taken" {
+  set_time_limit(2m)
+  tab = open_game(5, 3, 2)
+  shoot(tab, 24.0, 20.0)
+  aim(tab, -24.0, 20.0)
+  expect text_of(tab, "#advice") == warning(1) and not tab.is_disabled("Take photograph")
+  aim(tab, -26.0, 20.0)
+  expect text_of(tab, "#advice") == usual_advice
+
+  set_sun(tab, 25)
+  aim(tab, -24.0, 20.0)
+  expect text_of(tab, "#advice") == usual_advice
+  set_sun(tab, 20)
+  expect text_of(tab, "#advice") == warning(1)
+
+  tab.click("Hint")
+  expect gap_between(tab, ".chart .hint", ".viewfinder") < 1.0
+  expect text_of(tab, "#advice")
+    == "The 36 leading mixtures are lit in the triangle. They differ most in the green ring."
+  aim(tab, -24.0, 20.0)
+  expect text_of(tab, "#advice") == warning(1) and tab.count(css(".chart .hint")) == 1
+
+  tab.click("Take photograph")
+  expect text_of(tab, "#film") == "4 of 6 left"
+  expect text_of(tab, "#candidates") == "36 mixtures fit the meter readings."
+  expect text_of(tab, "#advice").starts_with("You have this one.")
+}
+
+test "toward the sun, opposite it and overhead, a patch is its own mirror image" {
+  set_time_limit(2m)
+  tab = open_game(5, 3, 2)
+  for (bearing, height) in [(0.0, 44.0), (180.0, 20.0), (0.0, 90.0)] {
+    shoot(tab, bearing, height)
+    expect text_of(tab, "#advice").starts_with("You have this one.")
+    expect tab.is_disabled("Take photograph")
+  }
+
+  expect text_of(tab, "#aim").ends_with("90° up") and text_of(tab, "#film") == "3 of 6 left"
+}
+
+test "a sun that has passed is the reason given, and not the mirror image" {
+  set_time_limit(2m)
+  tab = open_game(5, 3, 2)
+  shoot(tab, 24.0, 20.0)
+  set_sun(tab, 30)
+  shoot(tab, 0.0, 52.0)
+  set_sun(tab, 20)
+  aim(tab, -24.0, 20.0)
+  expect text_of(tab, "#advice") == "You're looking back. The sun has already climbed to 30°."
+}
+
+test "the warning counts the whole roll, and waits until the shutter would work" {
+  set_time_limit(2m)
+  tab = open_game(5, 3, 2)
+  shoot(tab, -24.0, 20.0)
+  set_sun(tab, 25)
+  shoot(tab, -24.0, 20.0)
+  tab.reload()
+  expect tab.is_disabled("Take photograph") and text_of(tab, "#advice") == usual_advice
+  wait(100ms)
+  expect text_of(tab, "#advice") == warning(2)
+
+  for shot in 0..4 { shoot(tab, F64(shot) * 20.0, 50.0) }
+  aim(tab, 24.0, 20.0)
+  expect text_of(tab, "#advice").starts_with("That's all six.")
 }

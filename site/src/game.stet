@@ -6,6 +6,7 @@ import ./film { Pixels }
 import ./lens { Negative }
 import ./meter { Glow }
 import ./patch { Patch, SunHeight }
+import ./sky { Sky }
 
 pub const exposures = 6
 
@@ -125,6 +126,41 @@ pub fn Game.refusal(self, sun: SunHeight, patch: Patch) -> Refusal? {
   if @photos.any(photo => photo.sun > sun) { return :sun_has_passed }
   if @has_taken(sun, patch) { return :already_taken }
   none
+}
+
+spec fn mirrors(photo: Photo, sun: SunHeight, patch: Patch) -> Bool {
+  photo.sun == sun and photo.patch.height == patch.height and photo.patch.bearing == -patch.bearing
+}
+
+// The index of the photograph that this one would mirror, if this one could be taken.
+pub fn Game.mirrored_photo(self, sun: SunHeight, patch: Patch) -> Int? {
+  spec is_mirror_image = any photo in @photos { mirrors(photo, sun, patch) }
+  claim (result is not none) == (is_mirror_image and @refusal(sun, patch) is none)
+  claim if result is some(index) {
+    0 <= index < @photos.size and mirrors(@photos[index], sun, patch)
+  }
+
+  if @refusal(sun, patch) is not none { return none }
+  @photos.find_where(photo => photo.sun == sun and photo.patch.mirror_image() == patch)
+}
+
+// A photograph that's warned of can be taken, and rules out no mixture.
+pub proof fn a_warning_is_true(game: Game, sky: Sky, patch: Patch) {
+  require every photo in game.photos {
+    if photo.sun == sky.sun { photo.glow == sky.glow(photo.patch) }
+  }
+
+  require game.mirrored_photo(sky.sun, patch) is not none
+
+  spec after = photographed(game, sky, patch)
+  claim after.photos.size == game.photos.size + 1
+  claim every mixture in game.candidates() { after.candidates().has(mixture) }
+}
+
+spec fn photographed(game: Game, sky: Sky, patch: Patch) -> Game {
+  var after = game
+  after.photograph(sky.sun, patch, sky.glow(patch))
+  after
 }
 
 // `glow` is the sky's, at that patch and that height of the sun.
@@ -263,6 +299,7 @@ pub proof fn questions_keep_the_secret(
   claim a.answer() == b.answer()
   claim a.candidates() == b.candidates()
   claim a.refusal(sun, patch) == b.refusal(sun, patch)
+  claim a.mirrored_photo(sun, patch) == b.mirrored_photo(sun, patch)
   claim a.exposures_left() == b.exposures_left() and a.is_hinting() == b.is_hinting()
   claim a.prints(negative)?.test == b.prints(negative)?.test
   claim if a.earlier_games == b.earlier_games {

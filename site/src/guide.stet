@@ -38,7 +38,8 @@ view Instructions(on.close) {
       <li>
         <b>"Photograph. "</b>
         "The big circle is the whole sky, as your test cloud would light it. Set the sun, aim at a "
-        "halo, and take a photograph to see the hidden cloud there. The sun never goes back down."
+        "halo, and take a photograph to see the hidden cloud there. The sun never goes back down. "
+        "The two sides of the sun are alike, so a photograph's mirror image shows nothing new."
       </li>
       <li>
         <b>"Mix. "</b>

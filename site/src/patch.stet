@@ -43,6 +43,11 @@ pub fn Patch.is_same_sky(self, other: Patch) -> Bool {
 
 fn Patch.is_overhead(self) -> Bool { @height == 90 }
 
+// The same aim on the other side of the sun. Toward the sun or opposite it, that's this one.
+pub fn Patch.mirror_image(self) -> Patch {
+  Patch { ..self, bearing: if @bearing == 180 { 180 } else { -@bearing } }
+}
+
 // The patch whose middle is closest to a point of the dome.
 pub fn Patch.near(point: Point) -> Patch {
   toward = dome.unproject(point)

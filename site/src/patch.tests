@@ -19,6 +19,9 @@ test "up in a photograph is toward the top of the sky" {
   expect at(90, 20).upward().x < -0.9
 }
 
+expect [24, -178, 0, 180].map(bearing => at(bearing, 20).mirror_image())
+  == [at(-24, 20), at(178, 20), at(0, 20), at(180, 20)]
+
 expect at(-22, 16).describe() == "22° left, 16° up"
 expect at(120, 10).describe() == "120° right, 10° up"
 expect at(0, 90).describe() == "toward the sun, 90° up"

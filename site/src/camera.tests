@@ -1,4 +1,4 @@
-import test_tabs { css, open_tab, wait }
+import test_tabs { BrowserTab, css, open_tab, wait }
 import ./playing { aim, gap_between, open_game, open_page, place_of, set_sun, shoot, text_of }
 
 with test_tabs
@@ -81,20 +81,25 @@ fn warning(number: Int) -> Text {
   "This mirrors photograph {number}. Halos are the same on both sides of the sun, so it would show nothing new."
 }
 
-test "a photograph's mirror image is warned of, ahead of a hint, and can still be taken" {
+fn outlines(tab: BrowserTab) -> Int { tab.count(css(".mirror")) }
+
+test "a photograph's mirror image is outlined, is warned of, ahead of a hint, and can still be taken" {
   set_time_limit(2m)
   tab = open_game(5, 3, 2)
   shoot(tab, 24.0, 20.0)
   aim(tab, -24.0, 20.0)
   expect text_of(tab, "#advice") == warning(1) and not tab.is_disabled("Take photograph")
+  expect outlines(tab) == 1 and gap_between(tab, ".mirror", ".viewfinder") < 1.0
+  outline = tab.bounding_box(css(".mirror"))
+  expect outline.width.is_near(tab.bounding_box(css(".border")).width, 1.0)
   aim(tab, -26.0, 20.0)
-  expect text_of(tab, "#advice") == usual_advice
+  expect text_of(tab, "#advice") == usual_advice and tab.bounding_box(css(".mirror")) == outline
 
   set_sun(tab, 25)
   aim(tab, -24.0, 20.0)
-  expect text_of(tab, "#advice") == usual_advice
+  expect text_of(tab, "#advice") == usual_advice and outlines(tab) == 0
   set_sun(tab, 20)
-  expect text_of(tab, "#advice") == warning(1)
+  expect text_of(tab, "#advice") == warning(1) and outlines(tab) == 1
 
   tab.click("Hint")
   expect gap_between(tab, ".chart .hint", ".viewfinder") < 1.0
@@ -106,7 +111,7 @@ test "a photograph's mirror image is warned of, ahead of a hint, and can still b
   tab.click("Take photograph")
   expect text_of(tab, "#film") == "4 of 6 left"
   expect text_of(tab, "#candidates") == "36 mixtures fit the meter readings."
-  expect text_of(tab, "#advice").starts_with("You have this one.")
+  expect text_of(tab, "#advice").starts_with("You have this one.") and outlines(tab) == 0
 }
 
 test "toward the sun, opposite it and overhead, a patch is its own mirror image" {
@@ -115,13 +120,13 @@ test "toward the sun, opposite it and overhead, a patch is its own mirror image"
   for (bearing, height) in [(0.0, 44.0), (180.0, 20.0), (0.0, 90.0)] {
     shoot(tab, bearing, height)
     expect text_of(tab, "#advice").starts_with("You have this one.")
-    expect tab.is_disabled("Take photograph")
+    expect tab.is_disabled("Take photograph") and outlines(tab) == 0
   }
 
   expect text_of(tab, "#aim").ends_with("90° up") and text_of(tab, "#film") == "3 of 6 left"
 }
 
-test "a sun that has passed is the reason given, and not the mirror image" {
+test "looking back, there's an outline but no warning, and unveiling takes the outlines away" {
   set_time_limit(2m)
   tab = open_game(5, 3, 2)
   shoot(tab, 24.0, 20.0)
@@ -130,6 +135,10 @@ test "a sun that has passed is the reason given, and not the mirror image" {
   set_sun(tab, 20)
   aim(tab, -24.0, 20.0)
   expect text_of(tab, "#advice") == "You're looking back. The sun has already climbed to 30°."
+  expect outlines(tab) == 1
+
+  tab.click("Give my answer and unveil the sky")
+  expect outlines(tab) == 0 and tab.count(css(".border")) == 1
 }
 
 test "the warning counts the whole roll, and waits until the shutter would work" {
@@ -145,5 +154,5 @@ test "the warning counts the whole roll, and waits until the shutter would work"
 
   for shot in 0..4 { shoot(tab, F64(shot) * 20.0, 50.0) }
   aim(tab, 24.0, 20.0)
-  expect text_of(tab, "#advice").starts_with("That's all six.")
+  expect text_of(tab, "#advice").starts_with("That's all six.") and outlines(tab) == 4
 }

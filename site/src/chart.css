@@ -42,6 +42,12 @@ text {
   stroke-width: 1;
 }
 
+.mirror {
+  stroke: #ffffff80;
+  stroke-width: 1;
+  stroke-dasharray: 4 5;
+}
+
 .tag { fill: #f2f6ff }
 
 .number {

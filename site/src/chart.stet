@@ -80,6 +80,9 @@ pub view Border(patch: Patch, number: Int) {
   <Note at={corner} class="number">"{number}"</Note>
 }
 
+// A photograph's mirror image, where another would show nothing new.
+pub view MirrorOutline(patch: Patch) { <Ring class="mirror" circle={patch.circle()}/> }
+
 view Ring(circle: Circle, ...circle) {
   <circle cx={circle.center.x * scale} cy={circle.center.y * scale} r={circle.radius * scale} .../>
 }

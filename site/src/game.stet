@@ -132,6 +132,19 @@ spec fn mirrors(photo: Photo, sun: SunHeight, patch: Patch) -> Bool {
   photo.sun == sun and photo.patch.height == patch.height and photo.patch.bearing == -patch.bearing
 }
 
+// The mirror images of one sun's photographs, but for those that have been photographed themselves.
+pub fn Game.mirror_images(self, sun: SunHeight) -> List<Patch> {
+  claim every patch: Patch {
+    is_mirror_image = any photo in @photos { mirrors(photo, sun, patch) }
+    is_taken = any photo in @photos { photo.sun == sun and photo.patch.is_same_sky(patch) }
+    result.has(patch) == (is_mirror_image and not is_taken and not @is_unveiled)
+  }
+
+  if @is_unveiled { return [] }
+  images = @photos.filter(photo => photo.sun == sun).map(photo => photo.patch.mirror_image())
+  images.filter(image => not @has_taken(sun, image))
+}
+
 // The index of the photograph that this one would mirror, if this one could be taken.
 pub fn Game.mirrored_photo(self, sun: SunHeight, patch: Patch) -> Int? {
   spec is_mirror_image = any photo in @photos { mirrors(photo, sun, patch) }
@@ -299,6 +312,7 @@ pub proof fn questions_keep_the_secret(
   claim a.answer() == b.answer()
   claim a.candidates() == b.candidates()
   claim a.refusal(sun, patch) == b.refusal(sun, patch)
+  claim a.mirror_images(sun) == b.mirror_images(sun)
   claim a.mirrored_photo(sun, patch) == b.mirrored_photo(sun, patch)
   claim a.exposures_left() == b.exposures_left() and a.is_hinting() == b.is_hinting()
   claim a.prints(negative)?.test == b.prints(negative)?.test

@@ -1,7 +1,7 @@
 // The dome in the middle of the page. It shows the test cloud's sky, with the photographs of the
 // hidden cloud laid over it.
 import vectors { vec2 }
-import ./chart { Border, Chart, HintRing, Name, Viewfinder }
+import ./chart { Border, Chart, HintRing, MirrorOutline, Name, Viewfinder }
 import ./cloud { Cloud }
 import ./dome
 import ./halos
@@ -59,6 +59,9 @@ pub view SkyView() {
     </div>
     <Chart>
       if @shows_names and skies.current is not none { <Names/> }
+      for index, patch in watch.game.mirror_images(watch.sun) key index {
+        <MirrorOutline patch={patch}/>
+      }
       if watch.hinted_patch is some(patch) { <HintRing patch={patch}/> }
       if not watch.game.is_unveiled { <Viewfinder patch={watch.aim}/> }
       for index, photo in watch.game.photos key index {
@@ -133,7 +136,7 @@ view Captions() {
     if not watch.game.is_unveiled {
       <p><b>"Your test cloud"</b> <small>"makes this sky"</small></p>
       if watch.game.photos.any(photo => photo.sun == watch.sun) {
-        <p><b>"The hidden cloud"</b> <small>"shows in the circles"</small></p>
+        <p><b>"The hidden cloud"</b> <small>"shows in solid circles"</small></p>
       }
     } else {
       if watch.showing != :test { <p><b>"The hidden cloud"</b></p> }

@@ -1,5 +1,6 @@
 #!/usr/bin/env node
-// What the player judges by looks as it should: the photographs, the meters and the triangle.
+// What the player judges by looks as it should: the photographs and their outlines, the meters and
+// the triangle.
 import assert from "node:assert/strict"
 import { withBrowser } from "./browser.mjs"
 
@@ -33,4 +34,17 @@ await withBrowser(async open => {
   for (const [on, off] of [[".lit", ".meter i:not(.lit)"], [".dot:not(.ruled-out)", ".ruled-out"]]) {
     assert(await brightness(on) > 2 * await brightness(off), `${on} should outshine ${off}`)
   }
+
+  // A mirror image's outline is empty, dashed where a photograph's is solid, and unlike the hint's.
+  const early = await open(hidden)
+  for (const button of ["Take photograph", "Hint"]) await early.click(button)
+  const styleOf = ring => early.run(ring => {
+    const style = getComputedStyle(document.querySelector(`.chart .${ring}`))
+    const [width, isDashed] = [parseFloat(style.strokeWidth), style.strokeDasharray !== "none"]
+    return { fill: style.fill, stroke: style.stroke, width, isDashed }
+  }, ring)
+
+  const [outline, border, hint] = await Promise.all(["mirror", "border", "hint"].map(styleOf))
+  assert(outline.fill === "none" && outline.isDashed && !border.isDashed)
+  assert(![hint.stroke, "none"].includes(outline.stroke) && outline.width < hint.width / 2)
 })

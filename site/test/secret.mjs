@@ -78,6 +78,8 @@ await withBrowser(async open => {
 
   for (const patch of lowPatches) await photograph(patch)
   await click("Hint")
+  await move("aiming at a mirror image", tab => tab.aim(16, 22))
+  assert.match(await tabs[0].run(() => document.body.innerText), /This mirrors photograph 2\./)
   await mix(clouds[1])
   await moveSun(30)
   for (const patch of highPatches) await photograph(patch)

@@ -18,9 +18,9 @@ output {
 
 .primary { flex: 1 }
 
-/* There's room for two lines, so that the controls below don't jump. */
+/* There's room for three lines, so that the controls below don't jump. */
 #advice {
-  min-height: 2lh;
+  min-height: 3lh;
   color: var(--muted-foreground);
   font-size: 0.8rem;
 }

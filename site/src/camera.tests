@@ -156,3 +156,14 @@ test "the warning counts the whole roll, and waits until the shutter would work"
   aim(tab, 24.0, 20.0)
   expect text_of(tab, "#advice").starts_with("That's all six.") and outlines(tab) == 4
 }
+
+test "the warning doesn't make the controls below it jump" {
+  set_time_limit(2m)
+  tab = open_game(5, 3, 2)
+  tab.resize(1280, 800)
+  shoot(tab, 24.0, 20.0)
+  before = tab.bounding_box(css("#advice")).height
+  aim(tab, -24.0, 20.0)
+  expect text_of(tab, "#advice") == warning(1)
+  expect tab.bounding_box(css("#advice")).height.is_near(before, 0.5)
+}

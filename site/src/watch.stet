@@ -49,7 +49,11 @@ task meet_new_game {
 pub live refusal = @game.refusal(@sun, @aim)
 
 // There's nothing to warn of until the sky is traced, since the shutter waits for that.
-pub live mirrored_photo = if skies.current is none { none } else { @game.mirrored_photo(@sun, @aim) }
+pub live mirrored_photo = if skies.current is none {
+  none
+} else {
+  @game.mirrored_photo(@sun, @aim)
+}
 
 pub live clouds_showing: List<Cloud> = match (@game.answer(), @showing) {
   (some(answer), :hidden) => [answer]

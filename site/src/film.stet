@@ -1,4 +1,5 @@
-// Turns light into a picture. There's one exposure, and nothing adjusts it to suit a cloud.
+// Turns light into a picture. Only the player changes the exposure, and nothing adjusts it to suit
+// a cloud.
 import ./cloud { Cloud }
 import ./layer { Layer }
 
@@ -8,6 +9,21 @@ pub data Light { clear: Layer, plates: Layer, columns: Layer, tumbling: Layer }
 
 // Red, green, blue and opacity for each pixel, row by row.
 pub type Pixels = List<u8>
+
+pub const most_stops = 2
+
+// How many times the light is doubled on its way to the film. The camera's own exposure is 0.
+pub type Stops = Int where -most_stops <= it <= most_stops
+
+spec fn exposed(light: Int, stops: Stops) -> Int {
+  match stops {
+    -2 => light / 4
+    -1 => light / 2
+    0 => light
+    1 => 2 * light
+    else => 4 * light
+  }
+}
 
 // The film is white at this level, and above it.
 const white = layer.most
@@ -29,8 +45,9 @@ fn Light.level(self, at: Int, cloud: Cloud) -> Size {
     + cloud.tumbling * @tumbling[at]
 }
 
-pub fn Light.develop(self, cloud: Cloud) -> Pixels {
-  // A pixel depends only on the light that falls on it, to which each share adds the same.
+pub fn Light.develop(self, cloud: Cloud, stops: Stops = 0) -> Pixels {
+  // A pixel depends only on the light that falls on it, to which each share adds the same. The
+  // exposure comes before the film's limit, so a lower one recovers what was burnt.
   claim result.size == @clear.size / 3 * 4
   claim every pixel in 0..@clear.size / 3 {
     every color in 0..3 {
@@ -38,14 +55,15 @@ pub fn Light.develop(self, cloud: Cloud) -> Pixels {
       ice = cloud.plates * @plates[at]
         + cloud.columns * @columns[at]
         + cloud.tumbling * @tumbling[at]
-      result[4 * pixel + color] == tones[min(@clear[at] + ice, white)]
+      result[4 * pixel + color] == tones[min(exposed(@clear[at] + ice, stops), white)]
     }
   }
 
+  quarters = 1 << (stops + 2)
   var pixels = List.filled(@clear.size / 3 * 4, u8(255))
   for pixel in 0..@clear.size / 3 {
     for color in 0..3 {
-      pixels[4 * pixel + color] = tone(@level(3 * pixel + color, cloud))
+      pixels[4 * pixel + color] = tone(@level(3 * pixel + color, cloud) * quarters / 4)
     }
   }
 

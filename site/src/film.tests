@@ -17,3 +17,13 @@ test "the film goes from black to white, and more light never looks darker" {
   expect tone(0) == 0 and tone(white) == 255
   for level in 0..white { expect tone(level) <= tone(level + 1) }
 }
+
+test "each stop doubles the light, the clear sky's included" {
+  (stops, red) = each((-2, 51), (-1, 102), (0, 205), (1, 410), (2, 820))
+  expect sample().develop(Cloud.cut_at(2, 5), stops: stops)[0] == tone(red)
+}
+
+test "a lower exposure tells apart two lights that both burn the film" {
+  red = [1, 2].map(plates => sample().develop(Cloud.cut_at(plates, 5), stops: -2)[4])
+  expect red == [tone(32_767), tone(49_151)] and red[0] < red[1] < 255
+}

@@ -2,7 +2,7 @@
 // that gets out is a picture and a meter reading for each photograph.
 import json { Json }
 import ./cloud { Cloud }
-import ./film { Pixels }
+import ./film { Pixels, Stops }
 import ./lens { Negative }
 import ./meter { Glow }
 import ./patch { Patch, SunHeight }
@@ -270,15 +270,15 @@ pub fn Game.answer(self) -> Cloud? {
 }
 
 // Develops a negative for both clouds, unless that photograph hasn't been taken.
-pub fn Game.prints(self, negative: Negative) -> Prints? {
+pub fn Game.prints(self, negative: Negative, stops: Stops = 0) -> Prints? {
   spec is_taken = any photo in @photos {
     photo.sun == negative.sun and photo.patch == negative.patch
   }
 
   claim (result is not none) == is_taken
   claim if result is some(prints) {
-    prints.hidden == negative.light.develop(@hidden)
-      and prints.test == negative.light.develop(@test_cloud)
+    prints.hidden == negative.light.develop(@hidden, stops: stops)
+      and prints.test == negative.light.develop(@test_cloud, stops: stops)
   }
 
   // The right answer never looks wrong.
@@ -288,7 +288,10 @@ pub fn Game.prints(self, negative: Negative) -> Prints? {
     return none
   }
 
-  Prints { hidden: negative.light.develop(@hidden), test: negative.light.develop(@test_cloud) }
+  Prints {
+    hidden: negative.light.develop(@hidden, stops: stops),
+    test: negative.light.develop(@test_cloud, stops: stops),
+  }
 }
 
 // Every new game looks the same, whichever cloud it hides.
@@ -304,6 +307,7 @@ pub proof fn questions_keep_the_secret(
   sun: SunHeight,
   patch: Patch,
   negative: Negative,
+  stops: Stops,
   seen: Game,
 ) {
   require not a.is_unveiled and not b.is_unveiled
@@ -315,7 +319,7 @@ pub proof fn questions_keep_the_secret(
   claim a.mirror_images(sun) == b.mirror_images(sun)
   claim a.mirrored_photo(sun, patch) == b.mirrored_photo(sun, patch)
   claim a.exposures_left() == b.exposures_left() and a.is_hinting() == b.is_hinting()
-  claim a.prints(negative)?.test == b.prints(negative)?.test
+  claim a.prints(negative, stops: stops)?.test == b.prints(negative, stops: stops)?.test
   claim if a.earlier_games == b.earlier_games {
     a.goes_on_from(seen) == b.goes_on_from(seen) and seen.goes_on_from(a) == seen.goes_on_from(b)
   }

@@ -53,7 +53,7 @@ test "unveiling gives the answer, and ends the game" {
   expect game.refusal(20, at(0)) == :unveiled
 }
 
-test "the two prints are the same only when the clouds are" {
+test "at every exposure, the two prints are the same only when the clouds are" {
   traced = sky.trace(20, 20_000)
   var game = Game(secret)
   negative = Negative(traced, at(24))
@@ -64,8 +64,10 @@ test "the two prints are the same only when the clouds are" {
 
   for mixture in cloud.all_clouds() {
     game.mix(mixture)
-    prints = game.prints(negative) else panic("the photograph was taken")
-    expect (prints.test == prints.hidden) == (mixture == secret)
+    for stops in -2..=2 {
+      prints = game.prints(negative, stops: stops) else panic("the photograph was taken")
+      expect (prints.test == prints.hidden) == (mixture == secret)
+    }
   }
 }
 

@@ -71,6 +71,11 @@ p { margin: 0 }
   width: min(100%, max(var(--dome-width), 28rem));
 }
 
+.stage.studying { align-self: start; width: 100% }
+
+/* Unlike `display: none`, this doesn't start the dome's animations over when it comes back. */
+.studying .sky-view { position: absolute; inset: 0; overflow: hidden; visibility: hidden }
+
 .panel {
   display: grid;
   gap: 0.6rem;

@@ -43,7 +43,19 @@ ol, li {
   border-radius: 0.5rem;
 }
 
-button:hover { background: #ffffff0f }
+.exposure:enabled:hover { background: #ffffff0f }
+
+/* One button can't hold another, so this one lies over the row's corner. */
+li { position: relative }
+
+.study {
+  position: absolute;
+  top: calc(50% - 2.35rem);
+  right: 0.4rem;
+  min-height: 1.5rem;
+  padding: 0 0.4rem;
+  font-size: 0.75rem;
+}
 
 .tag {
   position: absolute;
@@ -96,7 +108,7 @@ i {
 }
 
 .lit { background: #dce8ff }
-.when { color: var(--foreground) }
+.when { color: var(--foreground); line-height: 1.5rem }
 .verdict { color: var(--gold) }
 .verdict.agrees { color: var(--match) }
 

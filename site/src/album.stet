@@ -1,10 +1,8 @@
 // The six exposures, each beside the same patch as the test cloud would show it.
-import browser
-import ./film { Pixels }
 import ./game { Photo, exposures }
-import ./lens
+import ./light_table { StudyButton }
 import ./meter
-import ./painting
+import ./print { Print }
 import ./watch
 
 pub view Album() {
@@ -43,8 +41,8 @@ view Exposure(index: Size, photo: Photo) {
 
   <button class="plain exposure" title="Show this on the sky" on.click={watch.look_back(photo)}>
     <span class="tag">"{index + 1}"</span>
-    <Print id="hidden-{index + 1}" pixels={@prints?.hidden}/>
-    <Print id="test-{index + 1}" pixels={@prints?.test}/>
+    <Print id="hidden-{index + 1}" class="print" pixels={@prints?.hidden}/>
+    <Print id="test-{index + 1}" class="print" pixels={@prints?.test}/>
     <span class="notes">
       <small class="when">"Sun at {photo.sun}°"</small>
       <Meter label="Hidden" reading={photo.reading}/>
@@ -54,6 +52,7 @@ view Exposure(index: Size, photo: Photo) {
       </small>
     </span>
   </button>
+  <StudyButton class="study" index={index} is_ready={@prints is not none}/>
 }
 
 fn verdict(extra_bars: Int) -> Str {
@@ -64,19 +63,6 @@ fn verdict(extra_bars: Int) -> Str {
   } else {
     "Meters agree"
   }
-}
-
-view Print(id: HtmlName, pixels: Pixels?) {
-  task repaint {
-    restart on pixels
-
-    await next_draw()
-    print = pixels else return
-    pen = painting.pen_of(id)
-    pen.draw_image(painting.image_of(print, lens.size), 0, 0)
-  }
-
-  <canvas id={id} class="print" width={lens.size} height={lens.size}></canvas>
 }
 
 view Meter(label: Str, reading: Int) {

@@ -81,3 +81,15 @@ pub fn brightness(tab: BrowserTab, bearing: F64, height: F64) -> Int {
   (x, y) = place_of(tab, bearing, height)
   tab.color_at(css("#dome"), x, y).g
 }
+
+// Opens a game whose hidden cloud is 5/3/2, with photographs of the sundog and of the top of the
+// ring. Both read six bars, and 20 mixtures fit.
+pub fn open_with_two_photographs() -> BrowserTab {
+  tab = open_game(5, 3, 2)
+  shoot(tab, 24.0, 20.0)
+  shoot(tab, 0.0, 44.0)
+  tab
+}
+
+pub fn study(tab: BrowserTab, number: Int) { tab.click("Study photograph {number}") }
+pub fn is_studying(tab: BrowserTab) -> Bool { tab.count(css("#light-table")) == 1 }

@@ -6,6 +6,7 @@ import ./hint
 import ./lens { Negative }
 import ./patch { Patch, SunHeight }
 import ./skies
+import ./study
 
 const first_sun = 20
 const first_aim = Patch { bearing: 24, height: 20 }
@@ -38,11 +39,13 @@ pub var showing = Showing.hidden
 var last_seen = @game
 
 // Whichever tab begins a game, this one starts afresh. No sky can be chosen until the game is
-// unveiled, so its ending opens on the hidden one.
+// unveiled, so its ending opens on the hidden one. An unveiling, too, brings the dome back.
 task meet_new_game {
   restart on @game
 
-  if not @game.goes_on_from(@last_seen) { (@sun, @aim, @showing) = (first_sun, first_aim, :hidden) }
+  is_new = not @game.goes_on_from(@last_seen)
+  if is_new { (@sun, @aim, @showing) = (first_sun, first_aim, :hidden) }
+  if is_new or @game.is_unveiled != @last_seen.is_unveiled { study.close() }
   @last_seen = @game
 }
 
@@ -77,7 +80,7 @@ pub live hinted_patch = if @is_hinting and @is_open and skies.current is some(sk
 // Cutting a negative is slow, so these steps keep it from happening whenever the test cloud
 // changes. A photograph has no negative, and so no prints, until its sky has been traced.
 live photos = @game.photos
-live negatives = @photos.map(negative_of)
+pub live negatives = @photos.map(negative_of)
 pub live prints = @negatives.map(negative => @game.prints((try negative).value))
 
 fn negative_of(photo: Photo) -> Frozen<Negative>? {
@@ -85,10 +88,15 @@ fn negative_of(photo: Photo) -> Frozen<Negative>? {
   Frozen.of(Negative(sky.value, photo.patch))
 }
 
-pub fn move_sun(height: Int) { @sun = SunHeight.of(height) else return }
+pub fn move_sun(height: Int) {
+  study.close()
+  @sun = SunHeight.of(height) else return
+}
+
 pub fn aim_at(patch: Patch) { @aim = patch }
 
 pub fn photograph() {
+  study.close()
   sky = skies.current else return
   (seen, height, patch, glow) = (@game, sky.sun, @aim, sky.glow(@aim))
 
@@ -97,6 +105,7 @@ pub fn photograph() {
 }
 
 pub fn ask_for_hint() {
+  study.close()
   @saved.change(game => game.ask_for_hint())
   @aim = @hinted_patch else return
 }
@@ -104,10 +113,17 @@ pub fn ask_for_hint() {
 pub fn mix(mixture: Cloud) { @saved.change(game => game.mix(mixture)) }
 
 // Sets the sun and the camera as they were for a photograph, so that it shows on the dome.
-pub fn look_back(photo: Photo) { (@sun, @aim) = (photo.sun, photo.patch) }
+pub fn look_back(photo: Photo) {
+  study.close()
+  (@sun, @aim) = (photo.sun, photo.patch)
+}
 
 pub fn unveil(seen: Game) { @saved.change(game => game.unveil(seen)) }
-pub fn show(choice: Showing) { @showing = choice }
+
+pub fn show(choice: Showing) {
+  study.close()
+  @showing = choice
+}
 
 pub fn start_again() {
   next = Game.drawn()

@@ -13,6 +13,10 @@ const route = [
   "Hint",
   "Take photograph",
   "Show this on the sky",
+  "Study",
+  "Test",
+  "Hidden",
+  "Back to the sky",
   "Give my answer and unveil the sky",
   "Keep looking",
   "Give my answer and unveil the sky",

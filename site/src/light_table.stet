@@ -1,0 +1,55 @@
+// One photograph as a large print, in the dome's place.
+import ./game { Photo }
+import ./print { Print }
+import ./study { Choice }
+
+pub view StudyButton(index: Size, is_ready: Bool, ...button) {
+  <button
+    id="study-{index + 1}"
+    aria-label="Study photograph {index + 1}"
+    disabled={not is_ready}
+    on.click={open(index)}
+    ...
+  >
+    "Study"
+  </button>
+}
+
+fn open(index: Size) {
+  study.open(index)
+  Window.focus("viewer")
+  Window.scroll_into_view("viewer")
+}
+
+// The focus doesn't go to the dome, where another Enter would spend an exposure.
+fn leave(index: Size) {
+  study.close()
+  Window.focus("study-{index + 1}")
+  Window.scroll_into_view("sky")
+}
+
+pub view LightTable(index: Size, photo: Photo) {
+  live caption = if study.choice == :test { "Your test cloud" } else { "The hidden cloud" }
+
+  <section id="light-table" aria-label="Light table" on.keydown.escape={leave(index)}>
+    <div id="viewer" tabindex="-1">
+      <header>
+        <h2>
+          "Photograph {index + 1}" <small>"Sun at {photo.sun}° · {photo.patch.describe()}"</small>
+        </h2>
+        <button on.click={leave(index)}>"Back to the sky"</button>
+      </header>
+      <figure>
+        <Print id="large-print" class="print" pixels={study.large_print}/>
+        <figcaption>{@caption}</figcaption>
+      </figure>
+      <div class="segmented" role="group" aria-label="Which print to show">
+        for choice in Choice.all {
+          <button aria-pressed={choice == study.choice} on.click={study.choose(choice)}>
+            {choice.label}
+          </button>
+        }
+      </div>
+    </div>
+  </section>
+}

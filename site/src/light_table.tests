@@ -1,0 +1,121 @@
+import test_tabs { BrowserTab, TestColor, css, wait }
+import ./playing {
+  aim, is_studying, mix, open_page, open_with_two_photographs, set_sun, study, text_of,
+}
+
+with test_tabs
+
+const unveil_button = "Give my answer and unveil the sky"
+
+// The color of one of a print's own pixels, whatever size it's shown at.
+fn pixel_of(tab: BrowserTab, id: Str, column: Int, row: Int) -> TestColor {
+  scale = tab.bounding_box(css("#{id}")).width / 128.0
+  tab.color_at(css("#{id}"), (F64(column) + 0.5) * scale, (F64(row) + 0.5) * scale)
+}
+
+// Some pixels from all over a print. site/test/light_table.mjs compares every one.
+fn spots(tab: BrowserTab, id: Str) -> List<TestColor> {
+  [(30, 60), (64, 30), (64, 55), (80, 90), (100, 58)].map(((x, y)) => pixel_of(tab, id, x, y))
+}
+
+fn caption(tab: BrowserTab) -> Text { text_of(tab, "#light-table figcaption") }
+fn chosen(tab: BrowserTab) -> Text { text_of(tab, "#viewer [aria-pressed=true]") }
+
+test "the table has the album's two prints, enlarged and in one place, and costs nothing" {
+  set_time_limit(2m)
+  tab = open_with_two_photographs()
+  tab.resize(1440, 900)
+  study(tab, 1)
+  place = tab.bounding_box(css("#large-print"))
+  expect place.width >= 400.0 and not tab.is_visible(css("#sky"))
+  expect text_of(tab, "#viewer h2 small") == "Sun at 20° · 24° right, 20° up"
+  expect chosen(tab) == "Hidden" and caption(tab) == "The hidden cloud"
+  expect spots(tab, "large-print") == spots(tab, "hidden-1")
+
+  tab.click("Test")
+  expect chosen(tab) == "Test" and caption(tab) == "Your test cloud"
+  expect tab.bounding_box(css("#large-print")) == place
+  before = spots(tab, "large-print")
+  expect before == spots(tab, "test-1") and before != spots(tab, "hidden-1")
+  mix(tab, 0, 9)
+  expect spots(tab, "large-print") == spots(tab, "test-1") and spots(tab, "test-1") != before
+
+  tab.press("escape")
+  expect not is_studying(tab) and tab.is_visible(css("#sky")) and tab.is_focused("Plates")
+  expect text_of(tab, "#aim") == "toward the sun, 44° up" and text_of(tab, "#film") == "4 of 6 left"
+}
+
+test "a photograph is studied under its own sun, once that's traced, and the sun stays put" {
+  set_time_limit(2m)
+  tab = open_with_two_photographs()
+  set_sun(tab, 25)
+  tab.click("Take photograph")
+  tab.reload()
+  expect tab.is_disabled("Study photograph 2")
+  wait(100ms)
+  study(tab, 2)
+  expect spots(tab, "large-print") == spots(tab, "hidden-2")
+  expect spots(tab, "large-print") != spots(tab, "hidden-3")
+  expect tab.value("Sun height") == "25" and text_of(tab, "#aim") == "24° right, 20° up"
+}
+
+test "its button, Escape, the camera, the sun and looking back each close the table" {
+  set_time_limit(2m)
+  tab = open_with_two_photographs()
+  aim(tab, 60.0, 30.0)
+  tab.click("Name the halos")
+  for way in ["Back to the sky", "escape", "Take photograph", "Hint", "album", "sun"] {
+    study(tab, 1)
+    expect is_studying(tab) and tab.is_focused(css("#viewer"))
+    match way {
+      "escape" => tab.press("escape")
+      "album" => tab.click(css("#hidden-2"))
+      "sun" => set_sun(tab, 25)
+      else => tab.click(way)
+    }
+
+    expect not is_studying(tab) and tab.is_visible(css("#sky"))
+    expect tab.is_focused("Study photograph 1") == (way is "Back to the sky" | "escape")
+  }
+
+  expect text_of(tab, "#film") == "3 of 6 left" and not tab.is_checked("Name the halos")
+}
+
+test "Escape in a dialog closes the dialog, and not the table behind it" {
+  set_time_limit(2m)
+  tab = open_with_two_photographs()
+  study(tab, 1)
+  tab.click("How to play")
+  tab.press("escape")
+  expect tab.count(css("dialog")) == 0 and is_studying(tab)
+}
+
+test "an unveiling or a new game in any tab closes the table, and another tab's other moves don't" {
+  set_time_limit(2m)
+  first = open_with_two_photographs()
+  second = open_page()
+  study(first, 1)
+  mix(second, 5, 3)
+  second.click("Hint")
+  second.click("Take photograph")
+  wait(100ms)
+  expect is_studying(first) and text_of(first, "#film") == "3 of 6 left"
+
+  study(second, 2)
+  second.click(unveil_button)
+  wait(100ms)
+  expect not is_studying(first) and not is_studying(second)
+
+  study(first, 1)
+  first.click("Half and half")
+  expect not is_studying(first)
+  for tab in [first, second] { study(tab, 1) }
+  expect spots(first, "large-print") == spots(first, "hidden-1")
+  second.click("Watch a new sky")
+  expect second.is_focused(css("#sky"))
+
+  // The table doesn't come back for the new game's first photograph.
+  second.click("Take photograph")
+  wait(100ms)
+  expect not is_studying(first) and not is_studying(second)
+}

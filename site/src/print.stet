@@ -1,0 +1,18 @@
+// A developed photograph. Its size on the screen is for the caller's style sheet to set.
+import browser
+import ./film { Pixels }
+import ./lens
+import ./painting
+
+pub view Print(id: HtmlName, pixels: Pixels?, ...canvas) {
+  task repaint {
+    restart on pixels
+
+    await next_draw()
+    print = pixels else return
+    pen = painting.pen_of(id)
+    pen.draw_image(painting.image_of(print, lens.size), 0, 0)
+  }
+
+  <canvas id={id} width={lens.size} height={lens.size} ...></canvas>
+}

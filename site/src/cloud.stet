@@ -6,11 +6,13 @@ pub const total_shares = 10
 
 pub type Shares = Int where 0 <= it <= total_shares
 
-pub table Kind | title: Str {
-  plates       | "Flat plates"
-  columns      | "Level columns"
-  tumbling     | "Tumbling crystals"
+pub table Kind | title: Str          | singular: Str {
+  plates       | "Flat plates"       | "plate"
+  columns      | "Level columns"     | "column"
+  tumbling     | "Tumbling crystals" | "tumbling"
 }
+
+pub fn Kind.counted(self, shares: Int) -> Text { shares.with_noun(@singular, @name) }
 
 pub data Cloud { plates: Shares, columns: Shares, tumbling: Shares }
   where plates + columns + tumbling == total_shares
@@ -28,6 +30,16 @@ pub fn Cloud.cut_at(one: Shares, other: Shares) -> Cloud {
 
   (first, second) = (min(one, other), max(one, other))
   Cloud { plates: first, columns: second - first, tumbling: total_shares - second }
+}
+
+pub fn Cloud.all_of(kind: Kind) -> Cloud {
+  claim result.shares(kind) == 10
+
+  match kind {
+    :plates => Cloud { plates: total_shares, columns: 0, tumbling: 0 }
+    :columns => Cloud { plates: 0, columns: total_shares, tumbling: 0 }
+    :tumbling => Cloud { plates: 0, columns: 0, tumbling: total_shares }
+  }
 }
 
 pub fn Cloud.shares(self, kind: Kind) -> Shares {
@@ -52,9 +64,7 @@ pub fn Cloud.shares_from(self, other: Cloud) -> Int {
     + max(@tumbling - other.tumbling, 0)
 }
 
-pub fn Cloud.describe(self) -> Text {
-  "{@plates.with_noun("plate", "plates")}, {@columns.with_noun("column", "columns")}, {@tumbling} tumbling"
-}
+pub fn Cloud.describe(self) -> Text { Kind.all.map(kind => kind.counted(@shares(kind))).join(", ") }
 
 // Every cloud that there can be.
 pub fn all_clouds() -> List<Cloud> {

@@ -1,6 +1,9 @@
-#viewer {
+#light-table, #viewer {
   display: grid;
   gap: 0.5rem;
+}
+
+#viewer {
   outline: none;
   scroll-margin-block: 0.5rem;
 }
@@ -30,10 +33,50 @@ figcaption {
 
 .print {
   display: block;
-  width: min(100%, 100dvh - 13rem);
+  width: min(100%, 6rem);
   margin-inline: auto;
   border-radius: 50%;
+  box-shadow: 0 0 0 1px var(--line);
 }
+
+/* The whole table fits the window, unless that would leave the print small. */
+#large-print { width: min(100%, max(100dvh - 24.5rem, 19rem)) }
 
 .segmented { width: 100% }
 .segmented button { flex: 1 }
+
+label {
+  display: grid;
+  grid-template-columns: auto 1fr 4.5rem;
+  align-items: center;
+  gap: 0.75rem;
+}
+
+output {
+  padding: 0;
+  color: var(--gold);
+  text-align: right;
+}
+
+ul {
+  display: grid;
+  grid-template-columns: repeat(3, minmax(0, 1fr));
+  gap: 0.5rem;
+  margin: 0;
+  padding: 0;
+}
+
+li {
+  display: grid;
+  justify-items: center;
+  gap: 0.2rem;
+  margin: 0;
+  font-size: 0.85rem;
+}
+
+/* Where there's room, the small prints stand beside the large one. */
+@media (min-width: 76rem) {
+  #light-table { grid-template-columns: minmax(0, 1fr) 7.5rem; column-gap: 1rem }
+  #large-print { width: min(100%, max(100dvh - 13.5rem, 19rem)) }
+  ul { grid-area: 1 / 2 / span 2; grid-template-columns: 1fr; align-content: space-evenly }
+}

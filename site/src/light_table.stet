@@ -1,4 +1,6 @@
 // One photograph as a large print, in the dome's place.
+import ./cloud { Kind }
+import ./film { most_stops }
 import ./game { Photo }
 import ./print { Print }
 import ./study { Choice }
@@ -51,5 +53,36 @@ pub view LightTable(index: Size, photo: Photo) {
         }
       </div>
     </div>
+    <ExposureSlider/>
+    <ul>
+      for kind in Kind.all { <SmallPrint kind={kind}/> }
+    </ul>
   </section>
+}
+
+view ExposureSlider() {
+  sign = if study.stops > 0 { "+" } else if study.stops < 0 { "−" } else { "" }
+
+  <label>
+    "Exposure"
+    <input
+      type="range"
+      aria-label="Exposure"
+      min={-most_stops}
+      max={most_stops}
+      value={study.stops}
+      on.input={study.expose(value)}
+    />
+    <output id="stops">"{sign}{study.stops.abs().with_noun("stop", "stops")}"</output>
+  </label>
+}
+
+// The patch as one kind would light it alone.
+view SmallPrint(kind: Kind) {
+  live pixels = study.small_print(kind)
+
+  <li class="kind-{kind.name}">
+    <Print id="only-{kind.name}" class="print" pixels={@pixels}/>
+    {kind.counted(cloud.total_shares)}
+  </li>
 }

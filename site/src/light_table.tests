@@ -119,3 +119,70 @@ test "an unveiling or a new game in any tab closes the table, and another tab's 
   wait(100ms)
   expect not is_studying(first) and not is_studying(second)
 }
+
+fn expose(tab: BrowserTab, stops: Int) { tab.type("Exposure", "{stops}") }
+
+const small_prints = ["only-plates", "only-columns", "only-tumbling"]
+
+test "only the plates' small print has the sundog, and only the tumbling one the 22° halo" {
+  set_time_limit(2m)
+  tab = open_with_two_photographs()
+  study(tab, 1)
+  expect text_of(tab, "#light-table li") == "10 plates | 10 columns | 10 tumbling"
+  expect small_prints.map(id => pixel_of(tab, id, 72, 58).g == 255) == [true, false, false]
+  expect small_prints.map(id => pixel_of(tab, id, 68, 25).g > 150) == [false, false, true]
+
+  // Each is just what the test cloud would give, if it had no other kind.
+  tab.click("Test")
+  expose(tab, -1)
+  for index, (plates, columns) in [(10, 0), (0, 10), (0, 0)] {
+    mix(tab, plates, columns)
+    expect spots(tab, small_prints[index]) == spots(tab, "large-print")
+  }
+}
+
+// How many of ten spots along the sundog are burnt white.
+fn burnt(tab: BrowserTab) -> Int {
+  List
+    .filled_by(10, step => pixel_of(tab, "large-print", 68 + 3 * step, 58))
+    .count(it => it.g == 255)
+}
+
+test "the exposure changes all the table's prints and no others, and starts over for each photograph" {
+  set_time_limit(2m)
+  tab = open_with_two_photographs()
+  study(tab, 1)
+  album =
+    (spots(tab, "hidden-1"), spots(tab, "test-1"), text_of(tab, ".album"), tab.count(css(".lit")))
+  usual = burnt(tab)
+  expose(tab, -2)
+  expect burnt(tab) < usual and text_of(tab, "#stops") == "−2 stops"
+
+  var darker = [0, 0, 0, 0]
+  for stops in -2..=2 {
+    expose(tab, stops)
+    blues = ["large-print", "only-plates", "only-columns", "only-tumbling"].map(
+      id => Int(pixel_of(tab, id, 30, 90).b)
+    )
+    for at, blue in blues {
+      expect blue > darker[at]
+      darker[at] = blue
+    }
+  }
+
+  expect text_of(tab, "#stops") == "+2 stops"
+  expect album
+    == (
+      spots(tab, "hidden-1"),
+      spots(tab, "test-1"),
+      text_of(tab, ".album"),
+      tab.count(css(".lit")),
+    )
+
+  tab.click("Test")
+  study(tab, 2)
+  expect chosen(tab) == "Hidden"
+    and tab.value("Exposure") == "0"
+    and text_of(tab, "#stops") == "0 stops"
+  expect spots(tab, "large-print") == spots(tab, "hidden-2")
+}

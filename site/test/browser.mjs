@@ -172,7 +172,7 @@ class Tab {
     const steps = await this.run((label, value) => {
       const slider = document.querySelector(`input[aria-label="${label}"]`)
       slider.focus()
-      return (value - slider.value) / slider.step
+      return (value - slider.value) / (slider.step || 1)
     }, label, value)
 
     await this.#press(steps < 0 ? "ArrowLeft" : "ArrowRight", Math.abs(steps))

@@ -27,7 +27,10 @@ await withBrowser(async open => {
   const differences = async () => (await screenUnder("Hidden")).differences(await screenUnder("Test"))
   assert(await differences() > 1000, "a wrong mixture should show")
   await tab.mix(hidden)
-  assert.equal(await differences(), 0, "the right mixture looks wrong")
+  for (const stops of [-2, -1, 0, 1, 2]) {
+    await tab.slide("Exposure", stops)
+    assert.equal(await differences(), 0, `the right mixture looks wrong at ${stops} stops`)
+  }
 
   // Coming back from the table doesn't play the unveiling again.
   await tab.click("Give my answer and unveil the sky")

@@ -3,7 +3,7 @@ import ./cloud { Kind }
 import ./film { most_stops }
 import ./game { Photo }
 import ./print { Print }
-import ./study { Choice }
+import ./study
 
 pub view StudyButton(index: Size, is_ready: Bool, ...button) {
   <button
@@ -31,7 +31,7 @@ fn leave(index: Size) {
 }
 
 pub view LightTable(index: Size, photo: Photo) {
-  live caption = if study.choice == :test { "Your test cloud" } else { "The hidden cloud" }
+  live caption = if study.shows_test { "Your test cloud" } else { "The hidden cloud" }
 
   <section id="light-table" aria-label="Light table" on.keydown.escape={leave(index)}>
     <div id="viewer" tabindex="-1">
@@ -46,7 +46,7 @@ pub view LightTable(index: Size, photo: Photo) {
         <figcaption>{@caption}</figcaption>
       </figure>
       <div class="segmented" role="group" aria-label="Which print to show">
-        for choice in Choice.all {
+        for choice in study.choices {
           <button aria-pressed={choice == study.choice} on.click={study.choose(choice)}>
             {choice.label}
           </button>

@@ -186,3 +186,68 @@ test "the exposure changes all the table's prints and no others, and starts over
     and text_of(tab, "#stops") == "0 stops"
   expect spots(tab, "large-print") == spots(tab, "hidden-2")
 }
+
+// The caption and the print now, and after each half second.
+fn blinks(tab: BrowserTab) -> List<(Text, List<TestColor>)> {
+  List.filled_by(3, _ => {
+    seen = (caption(tab), spots(tab, "large-print"))
+    wait(500ms)
+    seen
+  })
+}
+
+test "Blink swaps the print and its caption every half second, until another is chosen" {
+  set_time_limit(2m)
+  tab = open_with_two_photographs()
+  hidden = ("The hidden cloud", spots(tab, "hidden-1"))
+  test = ("Your test cloud", spots(tab, "test-1"))
+  study(tab, 1)
+  tab.click("Blink")
+  wait(450ms)
+  expect chosen(tab) == "Blink" and caption(tab) == test.0
+  wait(100ms)
+  expect blinks(tab) == [hidden, test, hidden]
+
+  tab.click("Hidden")
+  expect blinks(tab) == [hidden, hidden, hidden]
+  tab.click("Blink")
+  study(tab, 2)
+  expect chosen(tab) == "Hidden" and blinks(tab).all(it => it == (hidden.0, spots(tab, "hidden-2")))
+}
+
+test "with the right mixture, only the caption blinks, at every exposure" {
+  set_time_limit(2m)
+  tab = open_with_two_photographs()
+  study(tab, 1)
+  tab.click("Blink")
+  wait(250ms)
+  mix(tab, 5, 3)
+  for stops in -2..=2 {
+    expose(tab, stops)
+    [first, second, third] = blinks(tab) else panic("there are three")
+    expect first.0 != second.0 and first.1 == second.1 and first == third
+  }
+}
+
+test "reduced motion has no Blink, and stops one that's under way" {
+  set_time_limit(2m)
+  tab = open_with_two_photographs()
+  study(tab, 1)
+  tab.click("Blink")
+  tab.set_reduced_motion(true)
+  wait(100ms)
+  expect chosen(tab) == "Hidden" and blinks(tab).all(it => it.0 == "The hidden cloud")
+
+  tab.reload()
+  wait(100ms)
+  study(tab, 2)
+  expect text_of(tab, "#viewer .segmented button") == "Hidden | Test"
+  for (choice, id) in [("Test", "test-2"), ("Hidden", "hidden-2")] {
+    tab.click(choice)
+    expect spots(tab, "large-print") == spots(tab, id)
+  }
+
+  tab.set_reduced_motion(false)
+  wait(100ms)
+  expect tab.is_visible("Blink")
+}

@@ -14,6 +14,7 @@ const route = [
   "Take photograph",
   "Show this on the sky",
   "Study",
+  "Blink",
   "Test",
   "Hidden",
   "Back to the sky",
@@ -42,7 +43,12 @@ function focusOn(name) {
   return names
 }
 
-const words = () => document.body.innerText
+// A blinking caption may be caught at either of its turns.
+function words() {
+  const isBlinking = document.querySelector("#viewer [aria-pressed=true]")?.textContent === "Blink"
+  const text = document.body.innerText
+  return isBlinking ? text.replace(/The hidden cloud|Your test cloud/, "Each cloud in turn") : text
+}
 
 await withBrowser(async open => {
   const tabs = await Promise.all(Object.keys(ways).map(() => open([10, 0, 0])))

@@ -91,6 +91,11 @@ p { margin: 0 }
   .stage { position: sticky; top: 2.5rem; grid-area: 1 / 2 / span 2; align-self: start; margin-top: 1.5rem }
 }
 
+/* In a short window, the light table has to scroll, or its foot would stay out of reach. */
+@media (max-height: 30rem) {
+  .stage.studying { position: relative; top: 0 }
+}
+
 /* On a phone, it's all one column, with the sky near the top. */
 @media (max-width: 46rem) {
   main { grid-template-columns: minmax(0, 1fr); gap: 0.75rem; padding-inline: 0.75rem }

@@ -46,13 +46,15 @@ figcaption {
 .segmented button { flex: 1 }
 
 label {
-  display: grid;
-  grid-template-columns: auto 1fr 4.5rem;
+  display: flex;
   align-items: center;
   gap: 0.75rem;
 }
 
+input { flex: 1; min-width: 0 }
+
 output {
+  width: 4.5rem;
   padding: 0;
   color: var(--gold);
   text-align: right;
@@ -79,4 +81,20 @@ li {
   #light-table { grid-template-columns: minmax(0, 1fr) 7.5rem; column-gap: 1rem }
   #large-print { width: min(100%, max(100dvh - 13.5rem, 19rem)) }
   ul { grid-area: 1 / 2 / span 2; grid-template-columns: 1fr; align-content: space-evenly }
+}
+
+/* On a phone, the mixer itself is out of sight. */
+.near-mixer { display: none; text-align: center }
+
+@media (max-width: 46rem), (max-height: 30rem) {
+  .near-mixer { display: grid }
+  #large-print { width: min(100%, 100dvh - 16.5rem) }
+}
+
+/* When it's on its side, the controls stand beside the print. */
+@media (max-height: 30rem) and (orientation: landscape) {
+  #viewer { grid-template-columns: min(50%, 100dvh - 3.5rem) minmax(0, 1fr); align-items: center; column-gap: 1rem }
+  header { flex-wrap: wrap }
+  figure { grid-area: 1 / 1 / span 3 }
+  #large-print { width: 100% }
 }

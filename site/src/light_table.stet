@@ -2,8 +2,10 @@
 import ./cloud { Kind }
 import ./film { most_stops }
 import ./game { Photo }
+import ./mixer { Divider }
 import ./print { Print }
 import ./study
+import ./watch
 
 pub view StudyButton(index: Size, is_ready: Bool, ...button) {
   <button
@@ -52,6 +54,9 @@ pub view LightTable(index: Size, photo: Photo) {
           </button>
         }
       </div>
+      if not watch.game.is_unveiled {
+        <div class="near-mixer"><Divider/><small>{watch.game.test_cloud.describe()}</small></div>
+      }
     </div>
     <ExposureSlider/>
     <ul>

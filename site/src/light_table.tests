@@ -251,3 +251,57 @@ test "reduced motion has no Blink, and stops one that's under way" {
   wait(100ms)
   expect tab.is_visible("Blink")
 }
+
+// The page scrolls by whole pixels, so an edge is taken to the nearest one.
+fn is_in_sight(tab: BrowserTab, selector: Str, width: Int, height: Int) -> Bool {
+  box = tab.bounding_box(css(selector))
+  0.0 <= box.x.round() < (box.x + box.width).round() <= F64(width)
+    and 0.0 <= box.y.round() < (box.y + box.height).round() <= F64(height)
+}
+
+const on_one_screen = [
+  "#large-print", "#viewer figcaption", "#viewer .segmented", "#viewer .divider",
+]
+
+test "on a phone, the print, its choices and a shares slider are in sight together" {
+  set_time_limit(2m)
+  tab = open_with_two_photographs()
+  tab.resize(390, 800)
+  study(tab, 2)
+  expect on_one_screen.all(part => is_in_sight(tab, part, 390, 800))
+  expect tab.bounding_box(css("#large-print")).width >= 300.0
+  expect text_of(tab, "#viewer .segmented button") == "Hidden | Test | Blink"
+
+  tab.click("Test")
+  before = spots(tab, "large-print")
+  tab.type(css("#viewer [aria-label='Plates']"), "0")
+  expect text_of(tab, ".near-mixer small") == "0 plates, 6 columns, 4 tumbling"
+  expect text_of(tab, ".kinds b") == "0 | 6 | 4" and spots(tab, "large-print") != before
+  expect on_one_screen.all(part => is_in_sight(tab, part, 390, 800))
+
+  tab.click("Back to the sky")
+  expect is_in_sight(tab, "#dome", 390, 800)
+  study(tab, 2)
+  tab.click(unveil_button)
+  tab.click("Unveil it")
+  wait(100ms)
+  expect is_in_sight(tab, "#dome", 390, 800)
+  study(tab, 2)
+  expect tab.count(css(".divider")) == 0 and is_in_sight(tab, "#large-print", 390, 800)
+}
+
+test "phones of other sizes, upright or on their sides, have all that in sight too" {
+  set_time_limit(2m)
+  tab = open_with_two_photographs()
+  var spoiled = List<(Int, Int)>()
+  for (short, long) in [(320, 568), (360, 640), (375, 667), (390, 844), (430, 932)] {
+    for (width, height) in [(short, long), (long, short)] {
+      tab.resize(width, height)
+      study(tab, 2)
+      fits = on_one_screen.all(part => is_in_sight(tab, part, width, height))
+      if not fits or tab.overflows_horizontally(css("html")) { spoiled.push((width, height)) }
+    }
+  }
+
+  expect spoiled == []
+}

@@ -22,7 +22,7 @@ pub view Mixer() {
 }
 
 // Two thumbs cut the row of shares into three.
-view Divider() {
+pub view Divider() {
   var cuts = cuts_of(watch.game.test_cloud)
 
   task follow_cloud {

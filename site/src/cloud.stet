@@ -12,6 +12,8 @@ pub table Kind | title: Str          | singular: Str {
   tumbling     | "Tumbling crystals" | "tumbling"
 }
 
+pub Kind is Json
+
 pub fn Kind.counted(self, shares: Int) -> Text { shares.with_noun(@singular, @name) }
 
 pub data Cloud { plates: Shares, columns: Shares, tumbling: Shares }

@@ -5,6 +5,7 @@ import ./cloud { Cloud }
 import ./film { Pixels, Stops }
 import ./lens { Negative }
 import ./meter { Glow }
+import ./note { Note }
 import ./patch { Patch, SunHeight }
 import ./sky { Sky }
 
@@ -32,6 +33,8 @@ pub type Game {
   pub readonly is_unveiled: Bool = false,
   // How many photographs had been taken when each hint was asked for.
   pub readonly hints: List<Int> = [],
+  // Oldest first.
+  pub readonly notes: List<Note> = [],
   // How many games came before. A tab that has missed some saves can tell two games apart by this.
   earlier_games: Int = 0,
 }
@@ -46,6 +49,13 @@ pub type Game {
   }
   // The meter never misleads. The right answer agrees with every reading.
   claim every photo in @photos { photo.fits(@hidden) }
+  // A kind has at most one note each way.
+  // allow(slow-guard): there are at most six notes.
+  claim every later in 0..@notes.size {
+    every earlier in 0..later {
+      @notes[earlier].kind != @notes[later].kind or @notes[earlier].way != @notes[later].way
+    }
+  }
   // No move, even one that's added later, swaps the hidden cloud or gives an exposure back.
   claim every method { @hidden == old @hidden and @photos.starts_with(old @photos) }
   // No move can be mistaken for a new game.
@@ -85,7 +95,7 @@ pub GameV1 is Json
 
 pub fn Game.new(hidden: Cloud) -> Game {
   claim result.hidden == hidden and result.photos.is_empty() and result.hints.is_empty()
-  claim not result.is_unveiled
+  claim result.notes.is_empty() and not result.is_unveiled
 
   Game { hidden, test_cloud: Cloud { plates: 3, columns: 3, tumbling: 4 } }
 }
@@ -191,7 +201,7 @@ pub fn Game.photograph(edit self, sun: SunHeight, patch: Patch, glow: Glow) {
   @photos.push(Photo { sun, patch, glow, reading: glow.reading(@hidden) })
 }
 
-// The leading candidates are the mixtures that agree with every meter reading so far.
+// The candidates are the mixtures that agree with every meter reading so far.
 pub fn Game.candidates(self) -> List<Cloud> {
   claim every mixture: Cloud {
     result.has(mixture)
@@ -205,6 +215,63 @@ pub fn Game.candidates(self) -> List<Cloud> {
   claim result.has(@hidden)
 
   cloud.all_clouds().filter(mixture => @photos.all(photo => photo.fits(mixture)))
+}
+
+// A note takes the place of the kind's last one that way, even if it says less.
+pub fn Game.add_note(edit self, note: Note) {
+  spec others = (old @notes).filter(other => other.kind != note.kind or other.way != note.way)
+  claim @notes == if old @is_unveiled { old @notes } else { others + [note] }
+  claim identical(self, Game { ..old self, notes: @notes })
+
+  if @is_unveiled { return }
+  @notes.retain(other => other.kind != note.kind or other.way != note.way)
+  @notes.push(note)
+}
+
+pub fn Game.remove_note(edit self, note: Note) {
+  claim @notes == (old @notes).filter(other => other != note or old @is_unveiled)
+  claim identical(self, Game { ..old self, notes: @notes })
+
+  if not @is_unveiled { @notes.retain(other => other != note) }
+}
+
+// How many notes a mixture goes against.
+pub fn Game.notes_against(self, mixture: Cloud) -> Int {
+  claim result == @notes.size - @notes.count(note => note.fits(mixture))
+  claim (result == 0) == every note in @notes { note.fits(mixture) }
+
+  @notes.count(note => not note.fits(mixture))
+}
+
+// The candidates that fit every note too. There may be none, since a note may be wrong.
+pub fn Game.noted_candidates(self) -> List<Cloud> {
+  claim every mixture: Cloud {
+    result.has(mixture)
+      == (@candidates().has(mixture) and every note in @notes { note.fits(mixture) })
+  }
+
+  claim every mixture: Cloud { result.count(other => other == mixture) <= 1 }
+
+  @candidates().filter(mixture => @notes_against(mixture) == 0)
+}
+
+// Writing or removing a note changes no reading, and no mixture's fit with the meter.
+pub proof fn notes_leave_the_meter_alone(game: Game, note: Note) {
+  claim noted(game, note).photos == game.photos and unnoted(game, note).photos == game.photos
+  claim noted(game, note).candidates() == game.candidates()
+  claim unnoted(game, note).candidates() == game.candidates()
+}
+
+spec fn noted(game: Game, note: Note) -> Game {
+  var after = game
+  after.add_note(note)
+  after
+}
+
+spec fn unnoted(game: Game, note: Note) -> Game {
+  var after = game
+  after.remove_note(note)
+  after
 }
 
 // A hint lasts until the next photograph.
@@ -323,4 +390,16 @@ pub proof fn questions_keep_the_secret(
   claim if a.earlier_games == b.earlier_games {
     a.goes_on_from(seen) == b.goes_on_from(seen) and seen.goes_on_from(a) == seen.goes_on_from(b)
   }
+}
+
+// Takes two veiled games that look alike, so that a note may be right in one and wrong in the
+// other. It's kept, removed and applied in just the same way in both.
+pub proof fn notes_keep_the_secret(a: Game, b: Game, note: Note, mixture: Cloud) {
+  require not a.is_unveiled and not b.is_unveiled
+  require a.photos == b.photos and a.notes == b.notes
+
+  claim noted(a, note).notes == noted(b, note).notes
+  claim unnoted(a, note).notes == unnoted(b, note).notes
+  claim a.notes_against(mixture) == b.notes_against(mixture)
+  claim a.noted_candidates() == b.noted_candidates()
 }

@@ -156,9 +156,42 @@ test "a saved game is read only if it keeps the rules" {
   expect json.try_decode<Game>(saved(version, [(20, 0, 90), (20, 40, 90)])) is none
 }
 
-test "a game that was saved before games were counted opens as it was" {
+test "a game that was saved before games were counted, or had notes, opens as it was" {
   var game = Game(secret)
   game.mix(Cloud.cut_at(1, 1))
   game.photograph(20, at(24), plates_only)
   expect json.try_decode<Game>(saved(`"stet_version":2`, [(20, 24, 20)])) == game
+}
+
+fn more_plates(than: Int) -> Note { Note { kind: :plates, way: :more, than } }
+const few_plates = Note { kind: :plates, way: :fewer, than: 8 }
+
+test "a kind has one note each way, and the newer replaces the older, even if it's looser" {
+  var game = Game(secret)
+  for note in [more_plates(5), few_plates, more_plates(2)] { game.add_note(note) }
+  game.mix(Cloud.cut_at(9, 9))
+  expect game.notes == [few_plates, more_plates(2)] and game.notes_against(game.test_cloud) == 1
+
+  // A tab that's behind may ask to remove a note that's been replaced.
+  game.remove_note(more_plates(5))
+  game.remove_note(few_plates)
+  expect game.notes == [more_plates(2)]
+
+  game.unveil(copy game)
+  game.add_note(few_plates)
+  game.remove_note(more_plates(2))
+  expect game.notes == [more_plates(2)] and game.followed_by(Game(secret)).notes == []
+}
+
+test "notes are saved, and are read only if they keep the rules" {
+  var game = Game(secret)
+  game.mix(Cloud.cut_at(1, 1))
+  for note in [more_plates(5), few_plates] { game.add_note(note) }
+  expect json.try_decode<Game>(json.encode(game)) == game
+
+  notes = `[{"kind":"plates","way":"more","than":5},{"kind":"plates","way":"fewer","than":8}]`
+  text = saved(`"stet_version":2,"notes":` + notes, [])
+  expect json.try_decode<Game>(text) == game
+  expect json.try_decode<Game>(text.replace("fewer", "more")) is none
+  expect json.try_decode<Game>(text.replace(`"than":5`, `"than":10`)) is none
 }

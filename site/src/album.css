@@ -51,9 +51,9 @@ li { position: relative }
 .study {
   position: absolute;
   top: calc(50% - 2.35rem);
-  right: 0.4rem;
+  right: 0.25rem;
   min-height: 1.5rem;
-  padding: 0 0.4rem;
+  padding: 0 0.35rem;
   font-size: 0.75rem;
 }
 
@@ -124,6 +124,8 @@ i {
   font-size: 0.85rem;
   text-align: center;
 }
+
+#candidates span { display: inline-block }
 
 /* In one column, a single empty place is enough. */
 @media (max-width: 70rem) {

@@ -26,13 +26,21 @@ pub view Album() {
         </li>
       }
     </ol>
-    <p id="candidates">{candidates_text(watch.candidates.size)}</p>
+    <p id="candidates">
+      {candidates_text(watch.candidates.size)}
+      if not watch.game.notes.is_empty() { " " <span>{noted_text(watch.game.noted_candidates().size)}</span> }
+    </p>
   </section>
 }
 
 fn candidates_text(count: Int) -> Text {
   if watch.game.photos.is_empty() { return "It could be any of {count} mixtures." }
   "{count.with_noun("mixture fits", "mixtures fit")} the meter readings."
+}
+
+fn noted_text(count: Int) -> Text {
+  if count == 0 { return "None fits your notes, so hints ignore them." }
+  "{count.with_noun("fits", "fit")} your notes too."
 }
 
 view Exposure(index: Size, photo: Photo) {

@@ -22,6 +22,8 @@ small {
   font: 0.75rem / 1.25 var(--font-sans);
 }
 
+p { grid-column: 1 / -1; text-align: center }
+
 figure { margin: 0 }
 
 figcaption {
@@ -40,7 +42,7 @@ figcaption {
 }
 
 /* The whole table fits the window, unless that would leave the print small. */
-#large-print { width: min(100%, max(100dvh - 24.5rem, 19rem)) }
+#large-print { width: min(100%, max(100dvh - 28rem, 19rem)) }
 
 .segmented { width: 100% }
 .segmented button { flex: 1 }
@@ -79,7 +81,7 @@ li {
 /* Where there's room, the small prints stand beside the large one. */
 @media (min-width: 76rem) {
   #light-table { grid-template-columns: minmax(0, 1fr) 7.5rem; column-gap: 1rem }
-  #large-print { width: min(100%, max(100dvh - 13.5rem, 19rem)) }
+  #large-print { width: min(100%, max(100dvh - 15rem, 19rem)) }
   ul { grid-area: 1 / 2 / span 2; grid-template-columns: 1fr; align-content: space-evenly }
 }
 

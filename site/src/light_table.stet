@@ -3,6 +3,7 @@ import ./cloud { Kind }
 import ./film { most_stops }
 import ./game { Photo }
 import ./mixer { Divider }
+import ./notes { NoteButtons }
 import ./print { Print }
 import ./study
 import ./watch
@@ -62,6 +63,9 @@ pub view LightTable(index: Size, photo: Photo) {
     <ul>
       for kind in Kind.all { <SmallPrint kind={kind}/> }
     </ul>
+    if not watch.game.is_unveiled {
+      <p><small>"Has the hidden cloud more of a kind than your test cloud, or fewer? Note it under that kind's print."</small></p>
+    }
   </section>
 }
 
@@ -88,6 +92,7 @@ view SmallPrint(kind: Kind) {
 
   <li class="kind-{kind.name}">
     <Print id="only-{kind.name}" class="print" pixels={@pixels}/>
-    {kind.counted(cloud.total_shares)}
+    <span>{kind.counted(cloud.total_shares)}</span>
+    if not watch.game.is_unveiled { <NoteButtons kind={kind}/> }
   </li>
 }

@@ -128,7 +128,7 @@ test "only the plates' small print has the sundog, and only the tumbling one the
   set_time_limit(2m)
   tab = open_with_two_photographs()
   study(tab, 1)
-  expect text_of(tab, "#light-table li") == "10 plates | 10 columns | 10 tumbling"
+  expect text_of(tab, "#light-table li span") == "10 plates | 10 columns | 10 tumbling"
   expect small_prints.map(id => pixel_of(tab, id, 72, 58).g == 255) == [true, false, false]
   expect small_prints.map(id => pixel_of(tab, id, 68, 25).g > 150) == [false, false, true]
 

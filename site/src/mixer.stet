@@ -2,6 +2,7 @@
 import widgets/range_slider { Range }
 import ./cloud { Cloud, Kind }
 import ./crystals { ShareRow }
+import ./notes { NoteList }
 import ./triangle { Triangle }
 import ./watch
 
@@ -18,6 +19,7 @@ pub view Mixer() {
       }
     </ul>
     <Triangle/>
+    <NoteList/>
   </section>
 }
 

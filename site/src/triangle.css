@@ -14,11 +14,19 @@ text {
 .dot {
   transition: opacity 0.4s;
   --level-part: calc(100% * var(--column-shares) / max(10 - var(--plate-shares), 1));
-  fill: color-mix(
+  fill: currentColor;
+  color: color-mix(
     in srgb,
     var(--plates) calc(10% * var(--plate-shares)),
     color-mix(in srgb, var(--columns) var(--level-part), var(--tumbling))
   );
+}
+
+.hollow {
+  r: 3.4px;
+  fill: none;
+  stroke: currentColor;
+  stroke-width: 1.2;
 }
 
 .ruled-out { opacity: 0.14 }

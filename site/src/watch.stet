@@ -4,6 +4,7 @@ import ./cloud { Cloud }
 import ./game { Game, Photo }
 import ./hint
 import ./lens { Negative }
+import ./note { Note }
 import ./patch { Patch, SunHeight }
 import ./skies
 import ./study
@@ -111,6 +112,18 @@ pub fn ask_for_hint() {
 }
 
 pub fn mix(mixture: Cloud) { @saved.change(game => game.mix(mixture)) }
+
+pub fn add_note(note: Note) {
+  seen = @game
+
+  // If this tab has missed the start of a new game, its note is about the old one's cloud.
+  @saved.change(game => if game.goes_on_from(seen) { game.add_note(note) })
+}
+
+pub fn remove_note(note: Note) {
+  seen = @game
+  @saved.change(game => if game.goes_on_from(seen) { game.remove_note(note) })
+}
 
 // Sets the sun and the camera as they were for a photograph, so that it shows on the dome.
 pub fn look_back(photo: Photo) {

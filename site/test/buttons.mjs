@@ -14,6 +14,10 @@ const route = [
   "Take photograph",
   "Show this on the sky",
   "Study",
+  "More",
+  "Fewer",
+  "Remove More than 3 plates",
+  "Remove Fewer than 3 plates",
   "Blink",
   "Test",
   "Hidden",
@@ -38,7 +42,7 @@ const ways = {
 // Gives one button the focus, and returns the names of them all.
 function focusOn(name) {
   const buttons = [...document.querySelectorAll("button")]
-  const names = buttons.map(button => button.title || button.textContent.trim())
+  const names = buttons.map(button => button.title || button.textContent.trim() || button.ariaLabel)
   buttons[names.indexOf(name)].focus()
   return names
 }

@@ -1,0 +1,90 @@
+import json
+import test_tabs { BrowserTab, css, wait }
+import ./cloud { Cloud }
+import ./game { Game }
+import ./playing { is_studying, mix, open_page, open_with_two_photographs, study, text_of }
+
+with test_tabs
+
+fn notes_of(tab: BrowserTab) -> List<Text> { tab.texts(css("#notes li")) }
+fn hollow(tab: BrowserTab) -> Int { tab.count(css(".dot.hollow")) }
+
+// What the album adds to the count of mixtures that fit the meter.
+fn added(tab: BrowserTab) -> Text {
+  text_of(tab, "#candidates").strip_prefix("20 mixtures fit the meter readings.")
+    else panic("a note changed the count")
+}
+
+test "a note is listed, hollows the mixtures that go against it, and can be removed" {
+  set_time_limit(2m)
+  tab = open_with_two_photographs()
+  study(tab, 1)
+  tab.click("More plates")
+  expect notes_of(tab) == ["More than 3 plates"] and added(tab) == " 7 fit your notes too."
+  expect hollow(tab) == 38 and tab.count(css(".dot")) == 66
+  expect text_of(tab, ".written") == "More" and is_studying(tab)
+
+  // A hollow mixture can still be mixed.
+  mix(tab, 1, 1)
+  expect text_of(tab, ".kinds b") == "1 | 1 | 8" and tab.count(css(".written")) == 0
+  expect notes_of(tab) == ["More than 3 plates"] and hollow(tab) == 38
+
+  tab.click("Remove More than 3 plates")
+  expect notes_of(tab) == [] and added(tab) == "" and hollow(tab) == 0
+  expect tab.is_focused(css("#notes"))
+}
+
+test "a newer note replaces the older, and there's none that no cloud could fit" {
+  set_time_limit(2m)
+  tab = open_with_two_photographs()
+  study(tab, 1)
+  for button in ["More plates", "Fewer tumbling"] { tab.click(button) }
+  expect added(tab) == " 4 fit your notes too."
+  mix(tab, 5, 1)
+  tab.click("More plates")
+  expect notes_of(tab) == ["Fewer than 4 tumbling", "More than 5 plates"]
+  expect added(tab) == " 1 fits your notes too."
+
+  mix(tab, 2, 4)
+  tab.click("More plates")
+  expect added(tab) == " 4 fit your notes too."
+  tab.click("Remove Fewer than 4 tumbling")
+  expect added(tab) == " 11 fit your notes too."
+
+  mix(tab, 10, 0)
+  expect tab.count(css(".ways :disabled")) == 3
+  expect ["More plates", "Fewer columns", "Fewer tumbling"].all(name => tab.is_disabled(name))
+}
+
+test "two tabs that write and remove notes at once end up with the same ones" {
+  set_time_limit(2m)
+  first = open_with_two_photographs()
+  second = open_page()
+  for tab in [first, second] { study(tab, 1) }
+  first.click("More plates")
+  second.click("Fewer columns")
+  first.click("More tumbling")
+  wait(100ms)
+  second.click("Remove More than 4 tumbling")
+  first.reload()
+  wait(100ms)
+  for tab in [first, second] {
+    expect notes_of(tab) == ["More than 3 plates", "Fewer than 3 columns"]
+    expect added(tab) == " 5 fit your notes too."
+  }
+}
+
+test "a tab that's behind doesn't change the notes of a game that it hasn't seen" {
+  set_time_limit(2m)
+  tab = open_with_two_photographs()
+  study(tab, 1)
+  tab.click("More plates")
+
+  var next = Game(Cloud.cut_at(5, 8))
+  next.add_note(Note { kind: :plates, way: :more, than: 3 })
+  tab.store(:local, "game", json.encode(next), is_heard: false)
+  tab.click(each("Fewer columns", "Remove More than 3 plates"))
+  wait(100ms)
+  expect notes_of(tab) == ["More than 3 plates"] and text_of(tab, "#film") == "6 of 6 left"
+  expect not is_studying(tab)
+}

@@ -34,7 +34,7 @@ pub view Camera() {
           "would show nothing new."
         </span>
       } else if shows_hint() {
-        <span class="hint">{hint_text(watch.candidates.size)}</span>
+        <span class="hint">{hint_text(watch.leading.size)}</span>
       } else {
         {advice(watch.refusal)}
       }
@@ -54,7 +54,8 @@ fn shows_hint() -> Bool {
 
 fn hint_text(count: Int) -> Text {
   if count == 1 {
-    return "Only one mixture fits every reading. It's lit in the triangle."
+    evidence = if watch.candidates.size == 1 { "every reading" } else { "the readings and your notes" }
+    return "Only one mixture fits {evidence}. It's lit in the triangle."
   }
 
   lit = "The {count} leading mixtures are lit in the triangle."

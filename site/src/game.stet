@@ -255,6 +255,23 @@ pub fn Game.noted_candidates(self) -> List<Cloud> {
   @candidates().filter(mixture => @notes_against(mixture) == 0)
 }
 
+// The mixtures that a hint lights, and tries to tell apart.
+pub fn Game.leading(self) -> List<Cloud> {
+  claim result == if @noted_candidates().is_empty() { @candidates() } else { @noted_candidates() }
+
+  // However wrong the notes are, a hint has something to light, and nothing that the meter has
+  // ruled out. Only a wrong note can keep it from lighting the right answer.
+  claim not result.is_empty()
+  claim every mixture in result {
+    every photo in @photos { photo.fits(mixture) }
+  }
+
+  claim result.has(@hidden) or any note in @notes { not note.fits(@hidden) }
+
+  fitting = @noted_candidates()
+  if fitting.is_empty() { @candidates() } else { fitting }
+}
+
 // Writing or removing a note changes no reading, and no mixture's fit with the meter.
 pub proof fn notes_leave_the_meter_alone(game: Game, note: Note) {
   claim noted(game, note).photos == game.photos and unnoted(game, note).photos == game.photos
@@ -401,5 +418,5 @@ pub proof fn notes_keep_the_secret(a: Game, b: Game, note: Note, mixture: Cloud)
   claim noted(a, note).notes == noted(b, note).notes
   claim unnoted(a, note).notes == unnoted(b, note).notes
   claim a.notes_against(mixture) == b.notes_against(mixture)
-  claim a.noted_candidates() == b.noted_candidates()
+  claim a.noted_candidates() == b.noted_candidates() and a.leading() == b.leading()
 }

@@ -1,4 +1,5 @@
-// Finds where to look next. A hint is told only the candidates, and never which of them is right.
+// Finds where to look next. A hint is told only the leading candidates, and never which of them is
+// right.
 import ./cloud { Cloud }
 import ./game { Game, Photo }
 import ./meter { Glow }
@@ -50,7 +51,7 @@ pub fn best_patch(candidates: [Cloud], sky: Sky) -> Patch? {
 // A hint never points to sky that's been photographed under this sun, or to its mirror image.
 pub proof fn never_repeats(game: Game, sky: Sky, photo: Photo, hinted: Patch) {
   require game.photos.has(photo) and photo.glow == sky.glow(photo.patch)
-  require best_patch(game.candidates(), sky) == hinted
+  require best_patch(game.leading(), sky) == hinted
 
   claim not hinted.is_same_sky(photo.patch)
   claim hinted.height != photo.patch.height or hinted.bearing != -photo.patch.bearing

@@ -2,7 +2,10 @@ import json
 import test_tabs { BrowserTab, css, wait }
 import ./cloud { Cloud }
 import ./game { Game }
-import ./playing { is_studying, mix, open_page, open_with_two_photographs, study, text_of }
+import ./playing {
+  aim, gap_between, is_studying, lit_mixtures, mix, open_page, open_with_two_photographs, shoot,
+  study, text_of,
+}
 
 with test_tabs
 
@@ -87,4 +90,64 @@ test "a tab that's behind doesn't change the notes of a game that it hasn't seen
   wait(100ms)
   expect notes_of(tab) == ["More than 3 plates"] and text_of(tab, "#film") == "6 of 6 left"
   expect not is_studying(tab)
+}
+
+const unveil_button = "Give my answer and unveil the sky"
+
+test "a hint goes by the notes, and its ring follows them without moving the aim or counting again" {
+  set_time_limit(2m)
+  tab = open_with_two_photographs()
+  study(tab, 1)
+  tab.click("More plates")
+  tab.click("Hint")
+  expect not is_studying(tab) and lit_mixtures(tab).size == 7
+  expect text_of(tab, "#aim") == "14° right, 32° up"
+  expect gap_between(tab, ".chart .hint", ".viewfinder") < 1.0
+  expect text_of(tab, "#advice")
+    == "The 7 leading mixtures are lit in the triangle. They differ most in the green ring."
+
+  tab.click("Remove More than 3 plates")
+  expect lit_mixtures(tab).size == 20 and text_of(tab, "#aim") == "14° right, 32° up"
+  aim(tab, 18.0, 10.0)
+  expect gap_between(tab, ".chart .hint", ".viewfinder") < 1.0
+  tab.click(unveil_button)
+  expect text_of(tab, "#score") == "8 of 10 shares right, with 2 photographs and 1 hint."
+}
+
+test "a hint says when it's the notes that leave only one mixture" {
+  set_time_limit(2m)
+  tab = open_with_two_photographs()
+  study(tab, 1)
+  tab.click("Fewer tumbling")
+  mix(tab, 5, 1)
+  tab.click("More plates")
+  tab.click("Hint")
+  expect lit_mixtures(tab) == [(6, 2)] and tab.count(css(".chart .hint")) == 0
+  expect text_of(tab, "#advice")
+    == "Only one mixture fits the readings and your notes. It's lit in the triangle."
+}
+
+test "a wrong note leads the hints until no mixture fits it, and then they ignore it" {
+  set_time_limit(2m)
+  tab = open_with_two_photographs()
+  study(tab, 1)
+  tab.click("Fewer plates")
+  expect added(tab) == " 9 fit your notes too."
+  tab.click("Hint")
+  expect text_of(tab, "#aim") == "126° right, 16° up"
+
+  shoot(tab, 120.0, 20.0)
+  expect text_of(tab, "#candidates")
+    == "4 mixtures fit the meter readings. None fits your notes, so hints ignore them."
+  tab.click("Hint")
+  expect lit_mixtures(tab) == [(5, 1), (5, 2), (5, 3), (6, 2)]
+  expect notes_of(tab) == ["Fewer than 3 plates"] and tab.count(css(".hollow:not(.ruled-out)")) == 4
+
+  // Once the meter leaves only one, the notes get no credit for it.
+  for _ in 0..3 {
+    if tab.count(css(".chart .hint")) == 0 { break }
+    for button in ["Take photograph", "Hint"] { tab.click(button) }
+  }
+
+  expect text_of(tab, "#advice") == "Only one mixture fits every reading. It's lit in the triangle."
 }

@@ -59,7 +59,7 @@ view Dot(mixture: Cloud) {
 
   <circle
     class="dot"
-    class.ruled-out={watch.is_hinting and not watch.candidates.has(mixture)}
+    class.ruled-out={watch.is_hinting and not watch.leading.has(mixture)}
     class.hollow={watch.game.notes_against(mixture) > 0}
     cx={place.x}
     cy={place.y}

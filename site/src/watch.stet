@@ -66,14 +66,15 @@ pub live clouds_showing: List<Cloud> = match (@game.answer(), @showing) {
 }
 
 pub live candidates = @game.candidates()
+pub live leading = @game.leading()
 pub live is_hinting = @game.is_hinting()
 
 // Whether some patch could be photographed at this height of the sun.
 live is_open = @refusal is none | some(:already_taken)
 
-// While a hint lasts, it follows the sun.
+// While a hint lasts, it follows the sun and the notes.
 pub live hinted_patch = if @is_hinting and @is_open and skies.current is some(sky) {
-  hint.best_patch(@candidates, sky.value)
+  hint.best_patch(@leading, sky.value)
 } else {
   none
 }

@@ -35,6 +35,14 @@ await withBrowser(async open => {
     assert(await brightness(on) > 2 * await brightness(off), `${on} should outshine ${off}`)
   }
 
+  // A mixture that goes against a note is a ring with nothing in it.
+  const noted = await open(hidden)
+  for (const button of ["Take photograph", "Study", "More"]) await noted.click(button)
+  const [solid, hollow] = [await noted.screenshot(".dot:not(.hollow)"), await noted.screenshot(".hollow")]
+  assert(solid.brightness() > 2 * hollow.brightness(), "a hollow dot should be dark in its middle")
+  const stroke = await noted.run(() => getComputedStyle(document.querySelector(".hollow")).stroke)
+  assert.notEqual(stroke, "none", "a hollow dot should still be seen")
+
   // A mirror image's outline is empty, dashed where a photograph's is solid, and unlike the hint's.
   const early = await open(hidden)
   for (const button of ["Take photograph", "Hint"]) await early.click(button)

@@ -4,6 +4,7 @@ import widgets/dialog
 import ./camera { SunSlider }
 import ./cloud { Cloud }
 import ./crystals { ShareRow }
+import ./notes { MarkedNotes }
 import ./watch { Showing }
 
 pub view UnveilButton() {
@@ -50,8 +51,13 @@ fn start_again() {
 fn doubt() -> Text? {
   if watch.game.photos.is_empty() { return "You haven't taken a photograph." }
   misfits = watch.game.photos.count(photo => not photo.fits(watch.game.test_cloud))
-  if misfits == 0 { return none }
-  "The meters disagree in {misfits.with_noun("photograph", "photographs")}."
+  if misfits > 0 {
+    return "The meters disagree in {misfits.with_noun("photograph", "photographs")}."
+  }
+
+  against = watch.game.notes_against(watch.game.test_cloud)
+  if against == 0 { return none }
+  "Your answer goes against {against.with_noun("note", "notes")}."
 }
 
 table headline(shares_wrong: Int) -> Str {
@@ -73,6 +79,7 @@ pub view Result(answer: Cloud) {
     </p>
     <Recipe title="Hidden" cloud={answer}/>
     <Recipe title="Yours" cloud={watch.game.test_cloud}/>
+    if not watch.game.notes.is_empty() { <MarkedNotes answer={answer}/> }
     <button class="primary" on.click={start_again()}>"Watch a new sky"</button>
   </section>
 }

@@ -26,3 +26,7 @@ li {
   border-top: 1px solid var(--line);
   font-size: 0.85rem;
 }
+
+b { padding-block: 0.25rem; font-weight: 500 }
+.right { color: var(--match) }
+.wrong { color: var(--gold) }

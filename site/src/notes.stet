@@ -1,6 +1,6 @@
 // The buttons that write notes, and the lists that show them.
 import icons { Icon }
-import ./cloud { Kind }
+import ./cloud { Cloud, Kind }
 import ./note { Note, Way }
 import ./watch
 
@@ -34,6 +34,17 @@ pub view NoteList() {
         >
           <Icon name={icons.x}/>
         </button>
+      </li>
+    }
+  </ul>
+}
+
+pub view MarkedNotes(answer: Cloud) {
+  <ul id="marked-notes" aria-label="Notes">
+    for note in watch.game.notes key note.describe() {
+      <li class="kind-{note.kind.name}">
+        "{note.describe()} "
+        if note.fits(answer) { <b class="right">"right"</b> } else { <b class="wrong">"wrong"</b> }
       </li>
     }
   </ul>

@@ -151,3 +151,54 @@ test "a wrong note leads the hints until no mixture fits it, and then they ignor
 
   expect text_of(tab, "#advice") == "Only one mixture fits every reading. It's lit in the triangle."
 }
+
+fn is_asking(tab: BrowserTab, reason: Str) -> Bool {
+  tab.is_visible("Unveil the sky now?")
+    and tab.is_visible("{reason} Your test cloud will be your answer.")
+}
+
+test "the ending marks each note, and then they can't change, and a new sky has none" {
+  set_time_limit(2m)
+  first = open_with_two_photographs()
+  study(first, 1)
+  for button in ["More plates", "Fewer columns"] { first.click(button) }
+  second = open_page()
+  second.click(unveil_button)
+  expect is_asking(second, "Your answer goes against 2 notes.") and is_studying(first)
+  second.click("Unveil it")
+  wait(100ms)
+  expect not is_studying(first)
+  expect text_of(first, "#marked-notes li")
+    == "More than 3 plates right | Fewer than 3 columns wrong"
+  expect text_of(first, "#score") == "8 of 10 shares right, with 2 photographs and 0 hints."
+
+  study(first, 1)
+  expect is_studying(first) and first.count(css(".ways, #notes, #marked-notes button")) == 0
+  first.click("Watch a new sky")
+  wait(100ms)
+  for tab in [first, second] {
+    expect notes_of(tab) == [] and hollow(tab) == 0 and not is_studying(tab)
+    expect text_of(tab, "#candidates") == "It could be any of 66 mixtures."
+  }
+}
+
+test "notes are asked about only if the answer goes against one, and the meters have no objection" {
+  set_time_limit(2m)
+  tab = open_with_two_photographs()
+  study(tab, 1)
+  for button in ["More plates", "Fewer columns"] { tab.click(button) }
+  for (plates, columns, reason) in [
+    (0, 10, "The meters disagree in 2 photographs."),
+    (5, 3, "Your answer goes against 1 note."),
+  ] {
+    mix(tab, plates, columns)
+    tab.click(unveil_button)
+    expect is_asking(tab, reason)
+    tab.click("Keep looking")
+  }
+
+  // A note is marked by the hidden cloud, and not by the answer, which fits both.
+  mix(tab, 6, 2)
+  tab.click(unveil_button)
+  expect text_of(tab, "#marked-notes b") == "right | wrong"
+}

@@ -135,7 +135,7 @@ class Tab {
   async click(label) {
     await this.run(label => {
       const controls = [...document.querySelectorAll("button:enabled, label")]
-      controls.find(control => control.textContent.trim() === label).click()
+      controls.find(control => [control.textContent.trim(), control.ariaLabel].includes(label)).click()
     }, label)
 
     await this.settle()

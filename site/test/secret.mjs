@@ -3,7 +3,8 @@
 //
 // The same game is played against three hidden clouds, each of which lacks a different kind. After
 // every move, the three pages have to be the same in all their markup, and in every pixel that
-// isn't in a photograph.
+// isn't in a photograph. Another game is played against two clouds, with notes that are right for
+// one and wrong for the other.
 import assert from "node:assert/strict"
 import { withBrowser } from "./browser.mjs"
 
@@ -22,7 +23,8 @@ function markup() {
   return [location.href, document.activeElement.tagName, JSON.stringify(fields), ...tags, "the end"]
 }
 
-await withBrowser(async open => {
+// Opens a game against each cloud, and returns the moves, which are made in them all and compared.
+async function playAgainst(open, clouds) {
   const tabs = await Promise.all(clouds.map(cloud => open(cloud)))
   const inEach = step => Promise.all(tabs.map(step))
   const photos = []
@@ -35,16 +37,19 @@ await withBrowser(async open => {
       page.forEach((part, at) => assert.equal(other[at], part, `the markup differs after ${name}`))
     }
 
+    const caption = await tabs[0].run(() => document.querySelector("#viewer figcaption")?.textContent)
+    const isHidden = id => id.startsWith("hidden-") || (id === "large-print" && caption === "The hidden cloud")
     const [pictures, ...otherPictures] = await inEach(tab => tab.canvases())
     for (const others of otherPictures) {
-      for (const [id, picture] of pictures) compare(id, picture, others.get(id), name)
+      for (const [id, picture] of pictures) {
+        if (isHidden(id)) assert(picture.differences(others.get(id)) > 0, `no print in #${id} after ${name}`)
+        else compare(id, picture, others.get(id), name)
+      }
     }
   }
 
   function compare(id, picture, other, name) {
     const where = `in #${id} after ${name}`
-    if (id.startsWith("hidden-")) return assert(picture.differences(other) > 0, `no print ${where}`)
-
     const circles = id === "dome" ? photos.filter(photo => photo.sun === sun) : []
     const isIn = circle => (x, y) => Math.hypot(x - circle.x, y - circle.y) < circle.radius + margin
     const isVeiled = (x, y) => !circles.some(circle => isIn(circle)(x, y))
@@ -67,6 +72,11 @@ await withBrowser(async open => {
 
   const click = label => move(`clicking "${label}"`, tab => tab.click(label))
   const mix = cloud => move(`mixing ${cloud}`, tab => tab.mix(cloud))
+  return { tabs, inEach, move, moveSun, photograph, click, mix }
+}
+
+await withBrowser(async open => {
+  const { tabs, inEach, move, moveSun, photograph, click, mix } = await playAgainst(open, clouds)
 
   await move("opening", () => {})
   await click("Hint")
@@ -91,4 +101,28 @@ await withBrowser(async open => {
   await inEach(tab => tab.click("Give my answer and unveil the sky"))
   const endings = await inEach(tab => tab.run(markup))
   assert.equal(new Set(endings.map(parts => parts.join(""))).size, 3, "the endings should differ")
+})
+
+await withBrowser(async open => {
+  const { inEach, move, photograph, click, mix } = await playAgainst(open, [[5, 3, 2], [2, 2, 6]])
+
+  for (const patch of [[24, 20], [0, 44]]) await photograph(patch)
+  await click("Study photograph 1")
+  await move("lowering the exposure", tab => tab.slide("Exposure", -2))
+  for (const button of ["Test", "More plates", "Hint", "Remove More than 3 plates"]) await click(button)
+
+  for (const button of ["Study photograph 1", "More plates", "Fewer tumbling"]) await click(button)
+  await mix([5, 1, 4])
+  for (const button of ["More plates", "Hint"]) await click(button)
+  await mix([2, 4, 4])
+  for (const button of ["Study photograph 2", "More plates"]) await click(button)
+  await click("Remove Fewer than 4 tumbling")
+  await mix([10, 0, 0])
+
+  // This is the right answer in the second game, and goes against the note in both.
+  await mix([2, 2, 6])
+  await click("Give my answer and unveil the sky")
+  await inEach(tab => tab.click("Unveil it"))
+  const marks = await inEach(tab => tab.run(() => document.querySelector("#marked-notes b").textContent))
+  assert.deepEqual(marks, ["right", "wrong"])
 })

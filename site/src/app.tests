@@ -103,11 +103,19 @@ test "the instructions open, and close by their button or by Escape" {
   tab.click("How to play")
   expect text_of(tab, "dialog ul b") == "Flat plates | Level columns | Tumbling crystals"
   expect tab.has_text(css("dialog"), "The two sides of the sun are alike")
+  expect text_of(tab, "dialog ol b") == "Photograph. | Mix. | Study. | Note. | Unveil."
   tab.click("Back to the sky")
   expect tab.count(css("dialog")) == 0
   tab.click("How to play")
   tab.press("escape")
   expect tab.count(css("dialog")) == 0
+}
+
+test "on a phone, the instructions open at their top" {
+  tab = open_page()
+  tab.resize(390, 800)
+  tab.click("How to play")
+  expect tab.bounding_box(css("dialog h2")).y > tab.bounding_box(css("dialog")).y
 }
 
 test "nothing that's clicked or typed at random breaks the page" {

@@ -6,7 +6,7 @@ h1 { margin: 0 0 0.2rem }
 
 .guide { width: min(36rem, 100vw - 2rem) }
 
-h2 { font-size: 1.5rem }
+h2 { font-size: 1.5rem; outline: none }
 
 ul, ol {
   display: grid;

@@ -24,7 +24,8 @@ pub view Masthead() {
 
 view Instructions(on.close) {
   <dialog.Dialog aria-label="How to play" class="guide" on.close={on.close()}>
-    <h2>"How to play"</h2>
+    // If the button at the foot had the focus, a small window would open scrolled down to it.
+    <h2 tabindex="-1" autofocus>"How to play"</h2>
     <p>"A cloud is ten shares of ice, and each kind of crystal draws its own halos."</p>
     <ul>
       for kind in Kind.all {
@@ -47,13 +48,23 @@ view Instructions(on.close) {
         "exposure. The meter is coarse, since each bar is twice the light, so trust your eyes too."
       </li>
       <li>
+        <b>"Study. "</b>
+        "Open a photograph on the light table, and switch between the two clouds' prints. Lower the "
+        "exposure to see into a bright spot. The small prints show which kind makes which arc."
+      </li>
+      <li>
+        <b>"Note. "</b>
+        "If the hidden cloud has more or fewer of a kind than yours, say so under its small print. "
+        "Mixtures that go against a note turn hollow. Nothing checks your notes until the end."
+      </li>
+      <li>
         <b>"Unveil. "</b>
         "Give your test cloud as the answer, and see the whole hidden sky."
       </li>
     </ol>
     <p>
-      "A hint lights the mixtures that fit all your meter readings, and rings the patch where they "
-      "differ most at this height of the sun."
+      "A hint lights the mixtures that fit all your meter readings and notes, and rings the patch "
+      "where they differ most at this height of the sun."
     </p>
     <footer><button class="primary" on.click={on.close()}>"Back to the sky"</button></footer>
   </dialog.Dialog>

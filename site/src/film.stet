@@ -15,6 +15,9 @@ pub const most_stops = 2
 // How many times the light is doubled on its way to the film. The camera's own exposure is 0.
 pub type Stops = Int where -most_stops <= it <= most_stops
 
+// How many quarters of the light each exposure lets in. In a browser, this is quicker than a shift.
+const quarters_at: [u8] = [1, 2, 4, 8, 16]
+
 spec fn exposed(light: Int, stops: Stops) -> Int {
   match stops {
     -2 => light / 4
@@ -59,7 +62,7 @@ pub fn Light.develop(self, cloud: Cloud, stops: Stops = 0) -> Pixels {
     }
   }
 
-  quarters = 1 << (stops + 2)
+  quarters = quarters_at[stops + most_stops]
   var pixels = List.filled(@clear.size / 3 * 4, u8(255))
   for pixel in 0..@clear.size / 3 {
     for color in 0..3 {

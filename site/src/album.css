@@ -108,7 +108,7 @@ i {
 }
 
 .lit { background: #dce8ff }
-.when { color: var(--foreground); line-height: 1.5rem }
+.when { padding-right: 2.5rem; color: var(--foreground); line-height: 1.5rem }
 .verdict { color: var(--gold) }
 .verdict.agrees { color: var(--match) }
 

@@ -1,4 +1,4 @@
-import test_tabs { BrowserTab, TestColor, css, wait }
+import test_tabs { BrowserTab, TestColor, css, open_blank_tab, wait }
 import ./playing {
   aim, is_studying, mix, open_page, open_with_two_photographs, set_sun, study, text_of,
 }
@@ -292,16 +292,34 @@ test "on a phone, the print, its choices and a shares slider are in sight togeth
 
 test "phones of other sizes, upright or on their sides, have all that in sight too" {
   set_time_limit(2m)
-  tab = open_with_two_photographs()
+  open_with_two_photographs().close()
+
+  // A touch screen gets larger buttons.
+  tab = open_blank_tab()
+  tab.add_touch_screen()
+  tab.visit("/")
+  wait(100ms)
   var spoiled = List<(Int, Int)>()
   for (short, long) in [(320, 568), (360, 640), (375, 667), (390, 844), (430, 932)] {
     for (width, height) in [(short, long), (long, short)] {
       tab.resize(width, height)
       study(tab, 2)
       fits = on_one_screen.all(part => is_in_sight(tab, part, width, height))
-      if not fits or tab.overflows_horizontally(css("html")) { spoiled.push((width, height)) }
+      pairs = tab.bounding_boxes(css(".ways"))
+      is_crowded = [0, 1].any(at => pairs[at].x + pairs[at].width > pairs[at + 1].x)
+      if not fits or is_crowded or tab.overflows_horizontally(css("html")) {
+        spoiled.push((width, height))
+      }
     }
   }
 
   expect spoiled == []
+}
+
+test "nothing that's clicked or typed at random breaks the table or its notes" {
+  set_time_limit(3m)
+  tab = open_with_two_photographs()
+  study(tab, 1)
+  for button in ["More plates", "Fewer columns", "Blink"] { tab.click(button) }
+  tab.run_random_steps(25)
 }

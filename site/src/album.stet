@@ -28,7 +28,9 @@ pub view Album() {
     </ol>
     <p id="candidates">
       {candidates_text(watch.candidates.size)}
-      if not watch.game.notes.is_empty() { " " <span>{noted_text(watch.game.noted_candidates().size)}</span> }
+      if not watch.game.notes.is_empty() {
+        " " <span>{noted_text(watch.game.noted_candidates().size)}</span>
+      }
     </p>
   </section>
 }

@@ -54,7 +54,12 @@ fn shows_hint() -> Bool {
 
 fn hint_text(count: Int) -> Text {
   if count == 1 {
-    evidence = if watch.candidates.size == 1 { "every reading" } else { "the readings and your notes" }
+    evidence = if watch.candidates.size == 1 {
+      "every reading"
+    } else {
+      "the readings and your notes"
+    }
+
     return "Only one mixture fits {evidence}. It's lit in the triangle."
   }
 

@@ -95,7 +95,12 @@ li {
 
 /* When it's on its side, the controls stand beside the print. */
 @media (max-height: 30rem) and (orientation: landscape) {
-  #viewer { grid-template-columns: min(50%, 100dvh - 3.5rem) minmax(0, 1fr); align-items: center; column-gap: 1rem }
+  #viewer {
+    grid-template-columns: min(50%, 100dvh - 3.5rem) minmax(0, 1fr);
+    align-items: center;
+    column-gap: 1rem;
+  }
+
   header { flex-wrap: wrap }
   figure { grid-area: 1 / 1 / span 3 }
   #large-print { width: 100% }

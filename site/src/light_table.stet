@@ -64,7 +64,11 @@ pub view LightTable(index: Size, photo: Photo) {
       for kind in Kind.all { <SmallPrint kind={kind}/> }
     </ul>
     if not watch.game.is_unveiled {
-      <p><small>"Has the hidden cloud more of a kind than your test cloud, or fewer? Note it under that kind's print."</small></p>
+      <p>
+        <small>
+          "Has the hidden cloud more of a kind than your test cloud, or fewer? Note it under that kind's print."
+        </small>
+      </p>
     }
   </section>
 }

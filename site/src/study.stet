@@ -7,7 +7,7 @@ import ./watch
 pub table Choice | label: Str {
   hidden         | "Hidden"
   test           | "Test"
-  blink | "Blink"
+  blink          | "Blink"
 }
 
 const blink_time = 500ms
@@ -59,6 +59,7 @@ pub fn open(index: Size) {
 
 pub fn close() { @studied = none }
 pub fn expose(wanted: Int) { @stops = Stops.of(wanted) else return }
+
 pub fn choose(wanted: Choice) {
   @choice = wanted
   if wanted != :blink { @shows_test = wanted == :test }

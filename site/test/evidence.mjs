@@ -38,7 +38,7 @@ await withBrowser(async open => {
   // A mixture that goes against a note is a ring with nothing in it.
   const noted = await open(hidden)
   for (const button of ["Take photograph", "Study", "More"]) await noted.click(button)
-  const [solid, hollow] = [await noted.screenshot(".dot:not(.hollow)"), await noted.screenshot(".hollow")]
+  const solid = await noted.screenshot(".dot:not(.hollow)"), hollow = await noted.screenshot(".hollow")
   assert(solid.brightness() > 2 * hollow.brightness(), "a hollow dot should be dark in its middle")
   const stroke = await noted.run(() => getComputedStyle(document.querySelector(".hollow")).stroke)
   assert.notEqual(stroke, "none", "a hollow dot should still be seen")

@@ -38,12 +38,14 @@ async function playAgainst(open, clouds) {
     }
 
     const caption = await tabs[0].run(() => document.querySelector("#viewer figcaption")?.textContent)
-    const isHidden = id => id.startsWith("hidden-") || (id === "large-print" && caption === "The hidden cloud")
+    const showsHidden = caption === "The hidden cloud"
+    const isHidden = id => id.startsWith("hidden-") || (id === "large-print" && showsHidden)
     const [pictures, ...otherPictures] = await inEach(tab => tab.canvases())
     for (const others of otherPictures) {
       for (const [id, picture] of pictures) {
-        if (isHidden(id)) assert(picture.differences(others.get(id)) > 0, `no print in #${id} after ${name}`)
-        else compare(id, picture, others.get(id), name)
+        const other = others.get(id)
+        if (isHidden(id)) assert(picture.differences(other) > 0, `no print in #${id} after ${name}`)
+        else compare(id, picture, other, name)
       }
     }
   }

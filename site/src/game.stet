@@ -3,7 +3,7 @@
 import json { Json }
 import ./cloud { Cloud }
 import ./film { Pixels, Stops }
-import ./lens { Negative }
+import ./lens { Negative, WideNegative }
 import ./meter { Glow }
 import ./note { Note }
 import ./patch { Patch, SunHeight }
@@ -378,6 +378,31 @@ pub fn Game.prints(self, negative: Negative, stops: Stops = 0) -> Prints? {
   }
 }
 
+// The same two prints, each with the sky around it. The hidden cloud wasn't photographed there, so
+// until it's unveiled, both have the test cloud's sky around them, as on the dome.
+pub fn Game.wide_prints(self, negative: WideNegative, stops: Stops = 0) -> Prints? {
+  spec narrow = @prints(negative.photograph, stops: stops)
+  spec outer_cloud = if @is_unveiled { @hidden } else { @test_cloud }
+  claim (result is none) == (narrow is none)
+  claim if result is some(wide) and narrow is some(prints) {
+    lens.is_inset(wide.hidden, prints.hidden, negative.around.develop(outer_cloud, stops: stops))
+      and lens.is_inset(wide.test, prints.test, negative.around.develop(@test_cloud, stops: stops))
+  }
+
+  // The right answer never looks wrong.
+  claim if result is some(wide) and @test_cloud == @hidden { wide.test == wide.hidden }
+
+  prints = try @prints(negative.photograph, stops: stops)
+  test_sky = negative.around.develop(@test_cloud, stops: stops)
+  hidden = if @is_unveiled {
+    lens.inset(prints.hidden, negative.around.develop(@hidden, stops: stops))
+  } else {
+    lens.inset(prints.hidden, test_sky)
+  }
+
+  Prints { hidden, test: lens.inset(prints.test, test_sky) }
+}
+
 // Every new game looks the same, whichever cloud it hides.
 pub proof fn new_games_keep_the_secret(one: Cloud, other: Cloud) {
   claim Game { ..Game(one), hidden: other } == Game(other)
@@ -406,6 +431,22 @@ pub proof fn questions_keep_the_secret(
   claim a.prints(negative, stops: stops)?.test == b.prints(negative, stops: stops)?.test
   claim if a.earlier_games == b.earlier_games {
     a.goes_on_from(seen) == b.goes_on_from(seen) and seen.goes_on_from(a) == seen.goes_on_from(b)
+  }
+}
+
+// Takes two veiled games that look alike. A wide picture tells them apart only inside its ring, so
+// it gives away none of the sky that wasn't photographed.
+pub proof fn wide_prints_keep_the_secret(a: Game, b: Game, negative: WideNegative, stops: Stops) {
+  require not a.is_unveiled and not b.is_unveiled
+  require a.test_cloud == b.test_cloud and a.photos == b.photos
+
+  spec ours = a.wide_prints(negative, stops: stops)
+  spec theirs = b.wide_prints(negative, stops: stops)
+  claim ours?.test == theirs?.test
+  claim if ours is some(one) and theirs is some(other) {
+    one.hidden.size == other.hidden.size and every at in 0..one.hidden.size {
+      lens.in_ring(at / 4) is not none or one.hidden[at] == other.hidden[at]
+    }
   }
 }
 

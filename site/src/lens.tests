@@ -12,8 +12,8 @@ fn marked_sky() -> Light {
   Light { clear: dark, plates: dark, columns: marks, tumbling: dark }
 }
 
-fn degrees_at(photo: Light, column: Int, row: Int) -> (F64, F64) {
-  at = 3 * (row * size + column)
+fn degrees_at(photo: Light, column: Int, row: Int, width: Int = size) -> (F64, F64) {
+  at = 3 * (row * width + column)
   (F64(photo.columns[at + 1]) / 100.0, F64(photo.columns[at]) / 100.0)
 }
 
@@ -57,4 +57,48 @@ test "each kind's light stays in its own layer of a negative" {
 
   photo = crop(Light { clear, plates, columns, tumbling }, Patch { bearing: 24, height: 20 })
   expect [photo.clear[0], photo.plates[0], photo.columns[0], photo.tumbling[0]] == [1, 2, 3, 4]
+}
+
+// The dome's scale changes across a picture, so this measures on the dome, and not in degrees.
+test "a wide picture reaches twice as far each way, and is upright and not mirrored" {
+  bearing = each(-120, -40, 40, 120)
+  wide = crop_wide(marked_sky(), Patch { bearing, height: 30 })
+  [top, bottom, left, right] = [(128, 0), (128, 255), (0, 128), (255, 128)].map(((column, row)) => {
+    degrees_at(wide, column, row, width: 256)
+  }) else panic("there are four")
+
+  expect top.1 > 45.0 and bottom.1 < 15.0 and (right.0 > left.0) == (bearing > 0)
+  ring = Patch { bearing: bearing.abs(), height: 30 }.circle()
+  for edge in [top, bottom, left, right] {
+    reach = (dome.project(dome.direction(edge.0, edge.1)) - ring.center).length()
+    expect (reach / ring.radius).is_near(127.5 / 64.0, 0.002)
+  }
+}
+
+// The margin is for the pixel in which a low photograph touches the horizon.
+test "the middle of a wide picture has just the photograph's light, so that no arc is broken" {
+  (bearing, height) = each((-40, 30), (0, 54), (46, 10), (180, 20), (60, 90))
+  (sky, patch) = (marked_sky(), Patch { bearing, height })
+  (photo, wide) = (crop(sky, patch), crop_wide(sky, patch))
+  for row in 0..128 {
+    for column in 0..128 {
+      if (F64(column) - 63.5).hypot(F64(row) - 63.5) > 63.0 { continue }
+      expect degrees_at(wide, column + 64, row + 64, width: 256) == degrees_at(photo, column, row)
+    }
+  }
+}
+
+test "in a wide picture, the ground gives no light, and the sky gives all of its own" {
+  (bearing, height) = each((0, 10), (46, 10), (-100, 14), (180, 10))
+  patch = Patch { bearing, height }
+  even = layer.paint(_ => vec3(900.0, 900.0, 900.0))
+  wide = crop_wide(Light { clear: even, plates: even, columns: even, tumbling: even }, patch)
+  heights = points_of(patch, 256).map(point => dome.height_of(dome.unproject(point)))
+  expect heights.count(degrees => degrees < 0.0) > 3000
+  for levels in [wide.clear, wide.plates, wide.columns, wide.tumbling] {
+    for at, level in levels {
+      if heights[at / 3] < 0.0 { expect level == 0 }
+      if heights[at / 3] > 0.2 { expect level == 900 }
+    }
+  }
 }

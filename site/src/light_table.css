@@ -27,11 +27,18 @@ p { grid-column: 1 / -1; text-align: center }
 figure { margin: 0 }
 
 figcaption {
+  display: flex;
+  align-items: center;
+  justify-content: center;
+  gap: 0.4rem;
   margin: 0.3rem 0 0;
   color: var(--foreground);
   font: 1.1rem var(--font-heading);
-  text-align: center;
+  white-space: nowrap;
 }
+
+/* This adds no height, or the buttons under it would jump at every blink. */
+figcaption small { margin-block: -1rem; line-height: 1; text-align: left }
 
 .print {
   display: block;
@@ -42,10 +49,28 @@ figcaption {
 }
 
 /* The whole table fits the window, unless that would leave the print small. */
-#large-print { width: min(100%, max(100dvh - 28rem, 19rem)) }
+.mount {
+  position: relative;
+  width: min(100%, max(100dvh - 28rem, 19rem));
+  margin-inline: auto;
+}
 
-.segmented { width: 100% }
-.segmented button { flex: 1 }
+#large-print { width: 100% }
+
+/* Its dark edges let it show against a bright arc. */
+#ring {
+  position: absolute;
+  inset: calc(25% - 0.5px);
+  border: 1px solid #f2f6ff;
+  border-radius: 50%;
+  box-shadow: 0 0 0 1px #0a153080, inset 0 0 0 1px #0a153080;
+  pointer-events: none;
+}
+
+.choices { display: flex; flex-wrap: wrap; justify-content: center; gap: 0.5rem 0.75rem }
+.choices label { gap: 0.4rem }
+.segmented { flex: 1 }
+.segmented button { flex: 1; padding-inline: 0.4rem }
 
 label {
   display: flex;
@@ -53,7 +78,7 @@ label {
   gap: 0.75rem;
 }
 
-input { flex: 1; min-width: 0 }
+input[type=range] { flex: 1; min-width: 0 }
 
 output {
   width: 4.5rem;
@@ -81,7 +106,7 @@ li {
 /* Where there's room, the small prints stand beside the large one. */
 @media (min-width: 76rem) {
   #light-table { grid-template-columns: minmax(0, 1fr) 7.5rem; column-gap: 1rem }
-  #large-print { width: min(100%, max(100dvh - 15rem, 19rem)) }
+  .mount { width: min(100%, max(100dvh - 15rem, 19rem)) }
   ul { grid-area: 1 / 2 / span 2; grid-template-columns: 1fr; align-content: space-evenly }
 }
 
@@ -90,7 +115,7 @@ li {
 
 @media (max-width: 46rem), (max-height: 30rem) {
   .near-mixer { display: grid }
-  #large-print { width: min(100%, 100dvh - 16.5rem) }
+  .mount { width: min(100%, 100dvh - 16.5rem) }
 }
 
 /* When it's on its side, the controls stand beside the print. */
@@ -103,5 +128,5 @@ li {
 
   header { flex-wrap: wrap }
   figure { grid-area: 1 / 1 / span 3 }
-  #large-print { width: 100% }
+  .mount { width: 100% }
 }

@@ -2,6 +2,7 @@
 import ./cloud { Kind }
 import ./film { most_stops }
 import ./game { Photo }
+import ./lens
 import ./mixer { Divider }
 import ./notes { NoteButtons }
 import ./print { Print }
@@ -34,8 +35,6 @@ fn leave(index: Size) {
 }
 
 pub view LightTable(index: Size, photo: Photo) {
-  live caption = if study.shows_test { "Your test cloud" } else { "The hidden cloud" }
-
   <section id="light-table" aria-label="Light table" on.keydown.escape={leave(index)}>
     <div id="viewer" tabindex="-1">
       <header>
@@ -44,16 +43,24 @@ pub view LightTable(index: Size, photo: Photo) {
         </h2>
         <button on.click={leave(index)}>"Back to the sky"</button>
       </header>
-      <figure>
-        <Print id="large-print" class="print" pixels={study.large_print}/>
-        <figcaption>{@caption}</figcaption>
-      </figure>
-      <div class="segmented" role="group" aria-label="Which print to show">
-        for choice in study.choices {
-          <button aria-pressed={choice == study.choice} on.click={study.choose(choice)}>
-            {choice.label}
-          </button>
-        }
+      <LargePrint/>
+      <div class="choices">
+        <div class="segmented" role="group" aria-label="Which print to show">
+          for choice in study.choices {
+            <button aria-pressed={choice == study.choice} on.click={study.choose(choice)}>
+              {choice.label}
+            </button>
+          }
+        </div>
+        <label>
+          <input
+            type="checkbox"
+            role="switch"
+            checked={study.is_wide}
+            on.change={study.set_wide(checked)}
+          />
+          "Wider"
+        </label>
       </div>
       if not watch.game.is_unveiled {
         <div class="near-mixer"><Divider/><small>{watch.game.test_cloud.describe()}</small></div>
@@ -71,6 +78,24 @@ pub view LightTable(index: Size, photo: Photo) {
       </p>
     }
   </section>
+}
+
+view LargePrint() {
+  live side = if study.is_wide { lens.wide_size } else { lens.size }
+  live has_two_clouds = study.is_wide and not study.shows_test and not watch.game.is_unveiled
+
+  <figure>
+    <div class="mount">
+      <Print id="large-print" class="print" pixels={study.large_print} side={@side}/>
+      if study.is_wide { <div id="ring"></div> }
+    </div>
+    <figcaption>
+      if study.shows_test { "Your test cloud" } else { "The hidden cloud" }
+      if @has_two_clouds {
+        " " <small>"inside the ring, " <br/> "test cloud outside"</small>
+      }
+    </figcaption>
+  </figure>
 }
 
 view ExposureSlider() {

@@ -1,6 +1,7 @@
 import test_tabs { BrowserTab, TestColor, css, open_blank_tab, wait }
 import ./playing {
-  aim, is_studying, mix, open_page, open_with_two_photographs, set_sun, study, text_of,
+  aim, gap_between, is_studying, mix, open_page, open_with_three_photographs,
+  open_with_two_photographs, set_sun, study, text_of,
 }
 
 with test_tabs
@@ -8,14 +9,16 @@ with test_tabs
 const unveil_button = "Give my answer and unveil the sky"
 
 // The color of one of a print's own pixels, whatever size it's shown at.
-fn pixel_of(tab: BrowserTab, id: Str, column: Int, row: Int) -> TestColor {
-  scale = tab.bounding_box(css("#{id}")).width / 128.0
+fn pixel_of(tab: BrowserTab, id: Str, column: Int, row: Int, side: Int = 128) -> TestColor {
+  scale = tab.bounding_box(css("#{id}")).width / F64(side)
   tab.color_at(css("#{id}"), (F64(column) + 0.5) * scale, (F64(row) + 0.5) * scale)
 }
 
 // Some pixels from all over a print. site/test/light_table.mjs compares every one.
+const spot_places = [(30, 60), (64, 30), (64, 55), (80, 90), (100, 58)]
+
 fn spots(tab: BrowserTab, id: Str) -> List<TestColor> {
-  [(30, 60), (64, 30), (64, 55), (80, 90), (100, 58)].map(((x, y)) => pixel_of(tab, id, x, y))
+  spot_places.map(((x, y)) => pixel_of(tab, id, x, y))
 }
 
 fn caption(tab: BrowserTab) -> Text { text_of(tab, "#light-table figcaption") }
@@ -250,6 +253,167 @@ test "reduced motion has no Blink, and stops one that's under way" {
   tab.set_reduced_motion(false)
   wait(100ms)
   expect tab.is_visible("Blink")
+}
+
+// With "Wider" on, the large print is 256 pixels across, and the ring runs from 64 to 192.
+fn wide_pixel(tab: BrowserTab, column: Int, row: Int) -> TestColor {
+  pixel_of(tab, "large-print", column, row, side: 256)
+}
+
+// The same places of the photograph that `spots` reads.
+fn inside_ring(tab: BrowserTab) -> List<TestColor> {
+  spot_places.map(((x, y)) => wide_pixel(tab, x + 64, y + 64))
+}
+
+fn outside_ring(tab: BrowserTab) -> List<TestColor> {
+  [(128, 20), (128, 55), (50, 128), (220, 128), (200, 70)].map(((x, y)) => wide_pixel(tab, x, y))
+}
+
+// Whether photograph 2 has the circumzenithal arc just above its ring, and the upper tangent arc
+// just below it.
+fn arcs(tab: BrowserTab) -> (Bool, Bool) {
+  (wide_pixel(tab, 128, 51).g > 200, wide_pixel(tab, 128, 204).g > 200)
+}
+
+fn study_wide(tab: BrowserTab, number: Int, choice: Str) {
+  study(tab, number)
+  tab.click(choice)
+  tab.click("Wider")
+}
+
+const two_clouds = "The hidden cloud inside the ring, test cloud outside"
+
+test "Wider shows the arcs around a photograph in the same print, and the mixer keeps working" {
+  set_time_limit(2m)
+  tab = open_with_three_photographs()
+  tab.resize(1440, 900)
+  study(tab, 2)
+  tab.click("Test")
+  place = tab.bounding_box(css("#large-print"))
+  expect tab.count(css("#ring")) == 0
+  tab.click("Wider")
+  ring = tab.bounding_box(css("#ring"))
+  expect tab.bounding_box(css("#large-print")) == place
+    and ring.width.is_near(place.width / 2.0, 1.5)
+  expect gap_between(tab, "#ring", "#large-print") < 0.5
+  expect arcs(tab) == (true, true) and inside_ring(tab) == spots(tab, "test-2")
+
+  mix(tab, 10, 0)
+  expect arcs(tab) == (true, false) and inside_ring(tab) == spots(tab, "test-2")
+  tab.click("Wider")
+  expect spots(tab, "large-print") == spots(tab, "test-2") and tab.count(css("#ring")) == 0
+}
+
+test "the sky around a photograph is its own sun's, and costs nothing" {
+  set_time_limit(2m)
+  tab = open_with_three_photographs()
+  set_sun(tab, 40)
+  saved = tab.stored(:local, "game")
+  study_wide(tab, 1, "Test")
+
+  // The sun and the sundog are white, and the parhelic circle between them outshines the sky.
+  expect wide_pixel(tab, 34, 107).g == 255 and wide_pixel(tab, 182, 116).g == 255
+  for (column, row) in [(60, 116), (96, 121), (128, 122), (156, 120)] {
+    expect wide_pixel(tab, column, row).g > wide_pixel(tab, column, row + 12).g + 30
+  }
+
+  tab.press("escape")
+  expect not is_studying(tab) and tab.value("Sun height") == "40"
+  expect text_of(tab, "#film") == "3 of 6 left" and tab.stored(:local, "game") == saved
+  expect text_of(tab, "#candidates") == "5 mixtures fit the meter readings."
+}
+
+test "the exposure brightens the sky on both sides of the ring, and leaves the ground dark" {
+  set_time_limit(2m)
+  tab = open_with_three_photographs()
+  study_wide(tab, 3, "Test")
+  for (column, row) in [(40, 47), (80, 60), (128, 63), (176, 58), (216, 47)] {
+    expect wide_pixel(tab, column, row).g > wide_pixel(tab, column, row + 12).g + 30
+  }
+
+  var darker = [0, 0, 0]
+  for stops in -2..=2 {
+    expose(tab, stops)
+    for at, (column, row) in [(128, 190), (100, 128), (30, 128)] {
+      blue = wide_pixel(tab, column, row).b
+      expect blue > darker[at]
+      darker[at] = blue
+    }
+
+    for (column, row) in [(128, 192), (128, 250), (30, 195), (225, 195)] {
+      expect wide_pixel(tab, column, row) == TestColor { a: 255 }
+    }
+  }
+}
+
+// The caption and the wide print now, and after each half second.
+fn wide_blinks(tab: BrowserTab) -> List<(Text, List<TestColor>)> {
+  List.filled_by(3, _ => {
+    seen = (caption(tab), inside_ring(tab) + outside_ring(tab))
+    wait(500ms)
+    seen
+  })
+}
+
+test "Wider keeps the blink and the exposure, and is off for the next photograph" {
+  set_time_limit(2m)
+  tab = open_with_three_photographs()
+  mix(tab, 5, 3)
+  study(tab, 1)
+  expose(tab, -1)
+  small = small_prints.map(id => spots(tab, id))
+  tab.click("Blink")
+  wait(250ms)
+  tab.click("Wider")
+  expect chosen(tab) == "Blink" and text_of(tab, "#stops") == "−1 stop"
+  expect small_prints.map(id => spots(tab, id)) == small and caption(tab) == "Your test cloud"
+  for stops in -2..=2 {
+    expose(tab, stops)
+    [first, second, third] = wide_blinks(tab) else panic("there are three")
+    expect first.0 != second.0 and first.1 == second.1 and first == third
+  }
+
+  study(tab, 2)
+  expect chosen(tab) == "Hidden" and text_of(tab, "#stops") == "0 stops"
+  expect not tab.is_checked("Wider") and spots(tab, "large-print") == spots(tab, "hidden-2")
+}
+
+test "around a hidden print is the test cloud's sky until the unveiling, and then its own" {
+  set_time_limit(2m)
+  tab = open_with_three_photographs()
+  mix(tab, 10, 0)
+  study_wide(tab, 2, "Test")
+  test_sky = outside_ring(tab)
+  tab.click("Hidden")
+  expect arcs(tab) == (true, false) and outside_ring(tab) == test_sky
+  expect inside_ring(tab) == spots(tab, "hidden-2") and caption(tab) == two_clouds
+
+  tab.click(unveil_button)
+  tab.click("Unveil it")
+  wait(100ms)
+  study(tab, 2)
+  tab.click("Wider")
+  expect arcs(tab) == (true, true) and inside_ring(tab) == spots(tab, "hidden-2")
+  expect caption(tab) == "The hidden cloud"
+  tab.click(css("#viewer button", text: "Test"))
+  expect arcs(tab) == (true, false) and outside_ring(tab) == test_sky
+}
+
+test "Wider is one tab's own, and a reload forgets it" {
+  set_time_limit(2m)
+  first = open_with_three_photographs()
+  second = open_page()
+  study(second, 2)
+  study_wide(first, 2, "Test")
+  mix(second, 10, 0)
+  wait(100ms)
+  expect first.is_checked("Wider")
+    and arcs(first) == (true, false)
+    and not second.is_checked("Wider")
+  first.reload()
+  wait(100ms)
+  study(first, 2)
+  expect not first.is_checked("Wider")
 }
 
 // The page scrolls by whole pixels, so an edge is taken to the nearest one.

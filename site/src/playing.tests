@@ -91,5 +91,15 @@ pub fn open_with_two_photographs() -> BrowserTab {
   tab
 }
 
+// The same game, with photographs beside the sundog, above the ring and on the horizon. Five
+// mixtures fit.
+pub fn open_with_three_photographs() -> BrowserTab {
+  tab = open_game(5, 3, 2)
+  shoot(tab, 16.0, 20.0)
+  shoot(tab, 0.0, 54.0)
+  shoot(tab, 46.0, 10.0)
+  tab
+}
+
 pub fn study(tab: BrowserTab, number: Int) { tab.click("Study photograph {number}") }
 pub fn is_studying(tab: BrowserTab) -> Bool { tab.count(css("#light-table")) == 1 }

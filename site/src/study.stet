@@ -2,6 +2,8 @@
 import browser
 import ./cloud { Cloud, Kind }
 import ./film { Pixels, Stops }
+import ./lens { WideNegative }
+import ./skies
 import ./watch
 
 pub table Choice | label: Str {
@@ -16,6 +18,7 @@ const blink_time = 500ms
 pub var studied: Size? = none
 pub var choice = Choice.hidden
 pub var stops: Stops = 0
+pub var is_wide = false
 
 // Whose print is on show. While it blinks, the choice doesn't say.
 pub var shows_test = false
@@ -24,7 +27,23 @@ pub live photo = watch.game.photos.get(try @studied)
 pub live is_open = @photo is not none
 
 live negative = watch.negatives.get(try @studied) else none
-live prints = watch.game.prints((try @negative).value, stops: @stops)
+
+// Cutting a wide negative is slow, so these steps keep it from happening whenever the test cloud
+// changes. Its sky is the photograph's own, wherever the sun is now.
+live sky = skies.at((try @photo).sun)
+
+live wide_negative = if @is_wide {
+  Frozen.of(WideNegative((try @sky).value, (try @photo).patch))
+} else {
+  none
+}
+
+live prints = if @is_wide {
+  watch.game.wide_prints((try @wide_negative).value, stops: @stops)
+} else {
+  watch.game.prints((try @negative).value, stops: @stops)
+}
+
 pub live large_print = if @shows_test { @prints?.test } else { @prints?.hidden }
 
 var is_motion_reduced = false
@@ -53,12 +72,13 @@ pub fn small_print(kind: Kind) -> Pixels? {
 }
 
 pub fn open(index: Size) {
-  (@studied, @stops) = (index, 0)
+  (@studied, @stops, @is_wide) = (index, 0, false)
   choose(:hidden)
 }
 
 pub fn close() { @studied = none }
 pub fn expose(wanted: Int) { @stops = Stops.of(wanted) else return }
+pub fn set_wide(wanted: Bool) { @is_wide = wanted }
 
 pub fn choose(wanted: Choice) {
   @choice = wanted

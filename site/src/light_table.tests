@@ -424,7 +424,7 @@ fn is_in_sight(tab: BrowserTab, selector: Str, width: Int, height: Int) -> Bool 
 }
 
 const on_one_screen = [
-  "#large-print", "#viewer figcaption", "#viewer .segmented", "#viewer .divider",
+  "#large-print", "#viewer figcaption", "#viewer .segmented", ".choices label", "#viewer .divider",
 ]
 
 test "on a phone, the print, its choices and a shares slider are in sight together" {
@@ -454,6 +454,19 @@ test "on a phone, the print, its choices and a shares slider are in sight togeth
   expect tab.count(css(".divider")) == 0 and is_in_sight(tab, "#large-print", 390, 800)
 }
 
+test "on a phone, the shares slider changes a wide print on both sides of its ring" {
+  set_time_limit(2m)
+  tab = open_with_three_photographs()
+  tab.resize(390, 800)
+  study_wide(tab, 2, "Test")
+  expect on_one_screen.all(part => is_in_sight(tab, part, 390, 800))
+  expect tab.bounding_box(css("#large-print")).width >= 300.0
+
+  (inside, outside) = (inside_ring(tab), outside_ring(tab))
+  tab.type(css("#viewer [aria-label='Plates']"), "0")
+  expect inside_ring(tab) != inside and outside_ring(tab) != outside
+}
+
 test "phones of other sizes, upright or on their sides, have all that in sight too" {
   set_time_limit(2m)
   open_with_two_photographs().close()
@@ -468,7 +481,12 @@ test "phones of other sizes, upright or on their sides, have all that in sight t
     for (width, height) in [(short, long), (long, short)] {
       tab.resize(width, height)
       study(tab, 2)
+      places = on_one_screen.map(part => tab.bounding_box(css(part)))
+
+      // The longer caption mustn't move anything, since it comes and goes in a blink.
+      tab.click("Wider")
       fits = on_one_screen.all(part => is_in_sight(tab, part, width, height))
+        and on_one_screen.map(part => tab.bounding_box(css(part))) == places
       pairs = tab.bounding_boxes(css(".ways"))
       is_crowded = [0, 1].any(at => pairs[at].x + pairs[at].width > pairs[at + 1].x)
       if not fits or is_crowded or tab.overflows_horizontally(css("html")) {
@@ -484,6 +502,6 @@ test "nothing that's clicked or typed at random breaks the table or its notes" {
   set_time_limit(3m)
   tab = open_with_two_photographs()
   study(tab, 1)
-  for button in ["More plates", "Fewer columns", "Blink"] { tab.click(button) }
+  for button in ["More plates", "Fewer columns", "Blink", "Wider"] { tab.click(button) }
   tab.run_random_steps(25)
 }

@@ -300,6 +300,17 @@ class Picture {
     return this.bytes[4 * (Math.floor(rows / 2) * this.width + Math.floor(this.width / 2)) + 1]
   }
 
+  // The square in the middle that's half as wide.
+  middleHalf() {
+    const width = this.width / 2
+    const rows = Array.from({ length: width }, (_, row) => {
+      const from = 4 * ((row + width / 2) * this.width + width / 2)
+      return this.bytes.subarray(from, from + 4 * width)
+    })
+
+    return new Picture({ width, base64: Buffer.concat(rows).toString("base64") })
+  }
+
   // Each place that `isChosen`, with the most that any color there differs from the other's.
   compare(other, isChosen = () => true) {
     const pixels = []

@@ -17,6 +17,12 @@ await withBrowser(async open => {
     await tab.click(choice)
     const prints = await tab.canvases()
     assert.equal(prints.get("large-print").differences(prints.get(id)), 0, `"${choice}" isn't #${id}`)
+
+    await tab.click("Wider")
+    const middle = (await tab.canvases()).get("large-print").middleHalf()
+    const wrong = middle.differences(prints.get(id), (x, y) => Math.hypot(x, y) < 1)
+    assert.equal(wrong, 0, `under "${choice}", the ring doesn't hold #${id}`)
+    await tab.click("Wider")
   }
 
   async function screenUnder(choice) {
@@ -27,9 +33,12 @@ await withBrowser(async open => {
   const differences = async () => (await screenUnder("Hidden")).differences(await screenUnder("Test"))
   assert(await differences() > 1000, "a wrong mixture should show")
   await tab.mix(hidden)
-  for (const stops of [-2, -1, 0, 1, 2]) {
-    await tab.slide("Exposure", stops)
-    assert.equal(await differences(), 0, `the right mixture looks wrong at ${stops} stops`)
+  for (const width of ["usual", "wide"]) {
+    if (width === "wide") await tab.click("Wider")
+    for (const stops of [-2, -1, 0, 1, 2]) {
+      await tab.slide("Exposure", stops)
+      assert.equal(await differences(), 0, `the right mixture's ${width} print looks wrong at ${stops} stops`)
+    }
   }
 
   // Coming back from the table doesn't play the unveiling again.

@@ -17,6 +17,9 @@ const highPatches = [[0, 70], [-12, 26], [180, 40]]
 // A photograph's edge is smoothed into the pixels that it runs through.
 const margin = 1 / 352
 
+// Where the photograph lies in a wide print.
+const ring = { x: 0, y: 0, radius: 0.5 }
+
 function markup() {
   const fields = [...document.querySelectorAll("input")].map(field => [field.value, field.checked])
   const tags = document.documentElement.outerHTML.split(/(?=<)/)
@@ -40,19 +43,23 @@ async function playAgainst(open, clouds) {
     const caption = await tabs[0].run(() => document.querySelector("#viewer figcaption")?.textContent)
     const showsHidden = caption === "The hidden cloud"
     const isHidden = id => id.startsWith("hidden-") || (id === "large-print" && showsHidden)
+    const circles = {
+      "dome": photos.filter(photo => photo.sun === sun),
+      "large-print": caption?.startsWith("The hidden cloud inside the ring") ? [ring] : [],
+    }
+
     const [pictures, ...otherPictures] = await inEach(tab => tab.canvases())
     for (const others of otherPictures) {
       for (const [id, picture] of pictures) {
         const other = others.get(id)
         if (isHidden(id)) assert(picture.differences(other) > 0, `no print in #${id} after ${name}`)
-        else compare(id, picture, other, name)
+        else compare(id, picture, other, circles[id] ?? [], name)
       }
     }
   }
 
-  function compare(id, picture, other, name) {
+  function compare(id, picture, other, circles, name) {
     const where = `in #${id} after ${name}`
-    const circles = id === "dome" ? photos.filter(photo => photo.sun === sun) : []
     const isIn = circle => (x, y) => Math.hypot(x - circle.x, y - circle.y) < circle.radius + margin
     const isVeiled = (x, y) => !circles.some(circle => isIn(circle)(x, y))
     assert.equal(picture.differences(other, isVeiled), 0, `the hidden cloud shows ${where}`)
@@ -97,6 +104,12 @@ await withBrowser(async open => {
   for (const patch of highPatches) await photograph(patch)
   await click("Hint")
   for (const height of [25, 20, 35]) await moveSun(height)
+
+  // A wide print takes in sky that was never photographed.
+  for (const button of ["Study photograph 1", "Wider", "Test", "Hidden"]) await click(button)
+  await move("raising the exposure", tab => tab.slide("Exposure", 2))
+  await mix(clouds[0])
+  for (const button of ["Study photograph 5", "Wider", "Back to the sky"]) await click(button)
 
   // The pages are told apart once there's something to tell.
   await mix(clouds[2])

@@ -103,6 +103,7 @@ test "the instructions open, and close by their button or by Escape" {
   tab.click("How to play")
   expect text_of(tab, "dialog ul b") == "Flat plates | Level columns | Tumbling crystals"
   expect tab.has_text(css("dialog"), "The two sides of the sun are alike")
+  expect tab.has_text(css("dialog"), "Turn on “Wider”")
   expect text_of(tab, "dialog ol b") == "Photograph. | Mix. | Study. | Note. | Unveil."
   tab.click("Back to the sky")
   expect tab.count(css("dialog")) == 0

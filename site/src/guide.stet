@@ -50,7 +50,9 @@ view Instructions(on.close) {
       <li>
         <b>"Study. "</b>
         "Open a photograph on the light table, and switch between the two clouds' prints. Lower the "
-        "exposure to see into a bright spot. The small prints show which kind makes which arc."
+        "exposure to see into a bright spot. The small prints show which kind makes which arc. "
+        "Turn on “Wider” to follow an arc beyond the photograph. Until the unveiling, the sky "
+        "outside the ring is your test cloud's."
       </li>
       <li>
         <b>"Note. "</b>

@@ -28,6 +28,8 @@ pub const wide_size = 2 * size
 
 // A photograph's negative, and the light of the wide picture that has it in the middle.
 pub type WideNegative { pub readonly photograph: Negative, pub readonly around: Light }
+  claim @photograph.light.clear.size == 3 * size * size
+  claim @around.clear.size == 3 * wide_size * wide_size
 
 pub fn WideNegative.new(sky: Sky, patch: Patch) -> WideNegative {
   claim result.photograph == Negative(sky, patch)
@@ -98,15 +100,27 @@ pub spec fn is_inset(wide: Pixels, print: Pixels, around: Pixels) -> Bool {
 
 // Lays a photograph's print in the middle of a wide one.
 pub fn inset(print: Pixels, around: Pixels) -> Pixels {
+  require print.size == 4 * size * size and around.size == 4 * wide_size * wide_size
+
   claim is_inset(result, print, around)
 
   var wide = copy around
-  for row in 0..size {
-    for column in 0..size {
-      (across, down) = (2 * column + 1 - size, 2 * row + 1 - size)
-      if across * across + down * down > size * size { continue }
-      (from, to) = (row * size + column, (row + size / 2) * wide_size + column + size / 2)
-      for part in 0..4 { wide[4 * to + part] = print[4 * from + part] }
+  for pixel in 0..wide_size * wide_size {
+    invariant wide.size == around.size
+    invariant every at in 0..wide.size {
+      wide[at]
+        == if at < 4 * pixel and in_ring(at / 4) is some(from) {
+          print[4 * from + at % 4]
+        } else {
+          around[at]
+        }
+    }
+
+    (column, row) = (pixel % wide_size - size / 2, pixel / wide_size - size / 2)
+    (across, down) = (2 * column + 1 - size, 2 * row + 1 - size)
+    if across * across + down * down > size * size { continue }
+    for part in 0..4 {
+      wide[4 * pixel + part] = print[4 * (row * size + column) + part]
     }
   }
 

@@ -157,6 +157,16 @@ class Tab {
     await this.settle()
   }
 
+  async addTouchScreen() {
+    await this.send("Emulation.setTouchEmulationEnabled", { enabled: true, maxTouchPoints: 5 })
+  }
+
+  // Puts a finger on each of these places in the window, or moves them there. None lifts them all.
+  async touch(type, ...places) {
+    const touchPoints = places.map(([x, y], id) => ({ x, y, id }))
+    await this.send("Input.dispatchTouchEvent", { type, touchPoints })
+  }
+
   // Presses Enter wherever the focus is, and lets it repeat once the page has settled.
   async holdEnter() {
     const event = { key: "Enter", code: "Enter", windowsVirtualKeyCode: 13, text: "\r" }

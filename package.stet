@@ -16,5 +16,8 @@ limits site
   only site/src/watch may use json.Node.decode, json.Node.decode_strict, json.RawJson.decode, json.get
   // A game ends, or is thrown away, only by the ending's own buttons.
   only site/src/ending may use site/src/watch.unveil, site/src/watch.start_again
+  // A control can't act on a finger that's scrolling the page.
+  only site/src/controls may use site/src/watch.move_sun, site/src/watch.mix, site/src/watch.aim_at
+  only site/src/controls may use site/src/study.expose
 
 ui site/

@@ -53,6 +53,8 @@ h2 {
 
 p { margin: 0 }
 
+input[type=range] { touch-action: pan-y pinch-zoom }
+
 .kind-plates { color: var(--plates) }
 .kind-columns { color: var(--columns) }
 .kind-tumbling { color: var(--tumbling) }

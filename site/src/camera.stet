@@ -1,5 +1,6 @@
 // The controls for choosing when and where to photograph.
 import icons { Icon }
+import ./controls
 import ./game { Refusal }
 import ./patch
 import ./skies
@@ -90,7 +91,7 @@ pub view SunSlider() {
       max={patch.highest_sun}
       step={patch.sun_step}
       value={watch.sun}
-      on.input={watch.move_sun(value)}
+      on.input={controls.ask(:sun(value))}
     />
   </label>
 }

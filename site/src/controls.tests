@@ -118,3 +118,17 @@ test "a tap sets a slider, and so does a drag that starts sideways" {
   tab.finger_up()
   expect text_of(tab, ".kinds b") == "7 | 2 | 1" and tab.value("Plates") == "7"
 }
+
+test "a touch whose end hasn't been heard doesn't stop the keys or the mouse" {
+  tab = open_phone()
+  tab.finger_down(css("h1"), 10.0, 10.0)
+  tab.press_in("Plates", "right")
+  expect text_of(tab, ".kinds b") == "4 | 2 | 4"
+  tab.finger_up()
+
+  center(tab, triangle)
+  tab.finger_down(css(".kinds"), 10.0, 10.0)
+  tab.point_at(css(triangle), 140.0, 12.0)
+  tab.pointer_down()
+  expect text_of(tab, ".kinds b") == "0 | 10 | 0"
+}

@@ -1,5 +1,6 @@
 // One photograph as a large print, in the dome's place.
 import ./cloud { Kind }
+import ./controls
 import ./film { most_stops }
 import ./game { Photo }
 import ./lens
@@ -109,7 +110,7 @@ view ExposureSlider() {
       min={-most_stops}
       max={most_stops}
       value={study.stops}
-      on.input={study.expose(value)}
+      on.input={controls.ask(:exposure(value))}
     />
     <output id="stops">"{sign}{study.stops.abs().with_noun("stop", "stops")}"</output>
   </label>

@@ -1,6 +1,7 @@
 // The controls for dividing the test cloud's ten shares.
 import widgets/range_slider { Range }
 import ./cloud { Cloud, Kind }
+import ./controls
 import ./crystals { ShareRow }
 import ./notes { NoteList }
 import ./triangle { Triangle }
@@ -33,7 +34,13 @@ pub view Divider() {
     @cuts = cuts_of(watch.game.test_cloud)
   }
 
-  <div class="divider" on.input={watch.mix(Cloud.cut_at(@cuts.low, @cuts.high))}>
+  // The thumbs go back if the move isn't made.
+  fn divide() {
+    controls.ask(:mix(Cloud.cut_at(@cuts.low, @cuts.high)))
+    @cuts = cuts_of(watch.game.test_cloud)
+  }
+
+  <div class="divider" on.input={divide()}>
     <div class="row-of-shares"><ShareRow cloud={watch.game.test_cloud}/></div>
     <range_slider.Slider
       aria-label="Shares"

@@ -3,12 +3,14 @@
 import vectors { vec2 }
 import ./chart { Border, Chart, HintRing, MirrorOutline, Name, Viewfinder }
 import ./cloud { Cloud }
+import ./controls
 import ./dome
 import ./halos
 import ./layer
 import ./painting
 import ./patch { Patch }
 import ./skies
+import ./touch
 import ./watch
 
 pub view SkyView() {
@@ -24,7 +26,7 @@ pub view SkyView() {
 
   // A finger aims only when it's lifted, so that it can still scroll the page.
   fn follow(event: PointerEvent) {
-    if @is_pressed and not event.touch { aim(event) }
+    if @is_pressed and not touch.can_scroll(event) { aim(event) }
   }
 
   <Captions/>
@@ -46,10 +48,10 @@ pub view SkyView() {
       @is_pressed = false
     }
     on.pointercancel={@is_pressed = false}
-    on.keydown.left.prevent={watch.aim_at(watch.aim.turned(-1, 0))}
-    on.keydown.right.prevent={watch.aim_at(watch.aim.turned(1, 0))}
-    on.keydown.up.prevent={watch.aim_at(watch.aim.turned(0, 1))}
-    on.keydown.down.prevent={watch.aim_at(watch.aim.turned(0, -1))}
+    on.keydown.left.prevent={controls.ask(:aim(watch.aim.turned(-1, 0)))}
+    on.keydown.right.prevent={controls.ask(:aim(watch.aim.turned(1, 0)))}
+    on.keydown.up.prevent={controls.ask(:aim(watch.aim.turned(0, 1)))}
+    on.keydown.down.prevent={controls.ask(:aim(watch.aim.turned(0, -1)))}
     // A held Enter may have begun on a button that has since handed the focus to the dome.
     on.keydown.enter={if not event.repeat { watch.photograph() }}
   >
@@ -87,7 +89,7 @@ view Names() {
 
 fn aim(event: PointerEvent) {
   point = vec2(event.x, event.y) * (2.0 / event.width) - vec2(1.0, 1.0)
-  watch.aim_at(Patch.near(point))
+  controls.ask(:aim(Patch.near(point)))
 }
 
 fn paint_test_sky() {

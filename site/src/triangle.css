@@ -2,7 +2,7 @@ svg {
   display: block;
   width: 100%;
   cursor: pointer;
-  touch-action: none;
+  touch-action: pan-y pinch-zoom;
   user-select: none;
 }
 

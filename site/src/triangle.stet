@@ -1,7 +1,9 @@
 // A map of all 66 mixtures. Each corner is a cloud of just one kind.
 import vectors { vec2 }
 import ./cloud { Cloud, Kind }
+import ./controls
 import ./dome { Point }
+import ./touch
 import ./watch
 
 const width = 280.0
@@ -22,8 +24,7 @@ fn place_of(mixture: Cloud) -> Point {
 fn pick(event: PointerEvent) {
   pointer = vec2(event.x, event.y) * (width / event.width)
   nearest = cloud.all_clouds().min_by(mixture => (place_of(mixture) - pointer).length())
-  mixture = nearest else panic("there are always clouds")
-  if mixture != watch.game.test_cloud { watch.mix(mixture) }
+  controls.ask(:mix(nearest else panic("there are always clouds")))
 }
 
 // The slider above does the same job for a keyboard.
@@ -39,10 +40,13 @@ pub view Triangle() {
     aria-label="A map of all the mixtures"
     on.pointerdown={
       @is_pressed = event.button == 0
-      if @is_pressed { pick(event) }
+      if @is_pressed and not touch.can_scroll(event) { pick(event) }
     }
     on.pointermove={if @is_pressed { pick(event) }}
-    on.pointerup={@is_pressed = false}
+    on.pointerup={
+      if @is_pressed and touch.can_scroll(event) { pick(event) }
+      @is_pressed = false
+    }
     on.pointercancel={@is_pressed = false}
   >
     for index, mixture in cloud.all_clouds() key index { <Dot mixture={mixture}/> }

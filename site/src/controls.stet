@@ -1,0 +1,57 @@
+// Passes on what the sliders, the triangle and the dome ask for, unless the finger that's on them
+// is scrolling the page.
+import browser
+import vectors { vec2 }
+import ./dome { Point }
+import ./study
+import ./touch { Move, Touch }
+import ./watch
+
+var finger = Touch.lifted
+var is_gliding = false
+
+pub fn ask(move: Move) { make(@finger.ask(move)) }
+
+fn make(move: Move?) {
+  match move else return {
+    :sun(height) => watch.move_sun(height)
+    :exposure(stops) => study.expose(stops)
+    :mix(mixture) => if mixture != watch.game.test_cloud { watch.mix(mixture) }
+    :aim(patch) => watch.aim_at(patch)
+  }
+}
+
+// These hear touch events, since a slider goes on following a finger after its pointer is canceled.
+// The first that tells of a move is also the one by which Chromium decides whether to scroll.
+task follow_finger {
+  document.on_touchstart(event => land(event), passive: true)
+  document.on_touchmove(event => make(@finger.slide(place_of(event))), passive: true)
+  document.on_touchend(event => if event.touches.is_empty() { make(@finger.lift()) })
+  document.on_touchcancel(_ => @finger = :lifted)
+  document.on_pointercancel(_ => if @finger is not :lifted { @finger = :scrolling })
+  document.on_scroll(_ => if @finger is :scrolling { @is_gliding = true })
+  document.on_scrollend(_ => @is_gliding = false)
+
+  // A touch's end isn't heard if what it began on has gone. That mustn't stop the mouse or the
+  // keys.
+  document.on_keydown(_ => @finger = :lifted, capture: true)
+  document.on_pointerdown(
+    event => if event.pointer_type == "mouse" { @finger = :lifted },
+    capture: true,
+  )
+}
+
+fn land(event: TouchEvent) {
+  if event.touches.size == 1 {
+    @finger = :undecided(place_of(event), not @is_gliding, none)
+    @is_gliding = false
+  } else if @finger is not :dragging {
+    // Two fingers pan and zoom.
+    @finger = :scrolling
+  }
+}
+
+fn place_of(event: TouchEvent) -> Point {
+  first = event.touches.first() else panic("a finger is down")
+  vec2(first.client_x, first.client_y)
+}

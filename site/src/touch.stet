@@ -1,0 +1,59 @@
+// Tells a finger that sets a control from one that scrolls the page.
+import ./cloud { Cloud }
+import ./dome { Point }
+import ./patch { Patch }
+
+// What a control can ask for.
+pub type Move = sun(Int) | exposure(Int) | mix(Cloud) | aim(Patch)
+
+// A control asks for its move as soon as a finger lands, so that's held until the touch is decided.
+// A finger that lands on a gliding page is there to stop it, and can't tap.
+pub type Touch = lifted | undecided(from: Point, can_tap: Bool, held: Move?) | dragging | scrolling
+
+// A pointer that can scroll lands before its touch begins, so a control mustn't ask for a move
+// then.
+pub fn can_scroll(pointer: PointerEvent) -> Bool { pointer.touch or pointer.pen }
+
+// A finger hasn't started in any direction until it's gone this many pixels.
+const wobble = 8.0
+
+// This and the next two return the move that's to be made now.
+pub fn Touch.ask(edit self, move: Move) -> Move? {
+  claim result == if old self is :lifted | :dragging { some(move) } else { none }
+  claim (self is :scrolling) == (old self is :scrolling)
+  claim (self is :undecided(_, _, _)) == (old self is :undecided(_, _, _))
+
+  match self {
+    :lifted | :dragging => return move
+    :undecided(from, can_tap, _) => self = :undecided(from, can_tap, move)
+    :scrolling => {}
+  }
+
+  none
+}
+
+pub fn Touch.slide(edit self, to: Point) -> Move? {
+  claim if old self is :scrolling { self is :scrolling }
+  claim if old self is :dragging { self is :dragging }
+  claim if result is not none { self is :dragging }
+  claim if old self is :undecided(from, _, _) and self is :dragging {
+    (to.x - from.x).abs() > (to.y - from.y).abs()
+  }
+
+  :undecided(from, _, held) = self else return none
+  (across, down) = ((to.x - from.x).abs(), (to.y - from.y).abs())
+  if max(across, down) < wobble { return none }
+
+  // The browser scrolls at a tie.
+  is_sideways = across > down
+  self = if is_sideways { :dragging } else { :scrolling }
+  if is_sideways { held } else { none }
+}
+
+pub fn Touch.lift(edit self) -> Move? {
+  claim self is :lifted
+  claim if result is not none { old self is :undecided(_, true, _) }
+
+  :undecided(_, true, held) = replace(edit self, :lifted) else return none
+  held
+}

@@ -66,6 +66,48 @@ test "once it's unveiled, the sun goes anywhere, and the captions say whose sky 
   expect text_of(tab, ".captions b") == "Your test cloud"
 }
 
+fn answer(tab: BrowserTab, plates: Int, columns: Int) {
+  mix(tab, plates, columns)
+  tab.click(unveil_button)
+  tab.click("Unveil it")
+}
+
+// The names whose lines start on one half of the dome, and not at the seam.
+fn names_on(tab: BrowserTab, half: Str) -> Text {
+  (left, seam) = ("[d^='M -']", "[d^='M 0 ']")
+  line = if half == "left" { left } else { ":not({left}, {seam})" }
+  text_of(tab, ".name:has(path{line})")
+}
+
+test "in half and half, a halo that one cloud lacks is named on the other's half" {
+  tab = open_game(0, 6, 4)
+  answer(tab, 1, 5)
+  shared = ".name:not(.kind-plates) text"
+  places = tab.bounding_boxes(css(shared))
+  tab.click("Half and half")
+  expect names_on(tab, "right") == "46° halo | sundog | 120° parhelion | parhelic circle"
+  expect names_on(tab, "left") == "22° halo | infralateral arc"
+  expect tab.bounding_boxes(css(shared)) == places
+
+  tab.click("Test")
+  expect names_on(tab, "left") == "22° halo | sundog | 120° parhelion | infralateral arc"
+}
+
+test "in half and half, names change sides both ways, and none covers another" {
+  set_time_limit(2m)
+  tab = open_game(2, 0, 8)
+  answer(tab, 0, 10)
+  tab.click("Half and half")
+  set_sun(tab, 15)
+  expect names_on(tab, "left") == "22° halo | 46° halo | sundog | 120° parhelion | parhelic circle"
+  expect names_on(tab, "right") == "supralateral arc | infralateral arc"
+  for width in [1280, 390] {
+    tab.resize(width, 800)
+    names = tab.bounding_boxes(css(".name text"))
+    expect names.all(name => names.count(other => other.overlaps(name)) == 1)
+  }
+}
+
 test "the ending lasts through a reload, and a new sky starts afresh" {
   set_time_limit(2m)
   tab = open_game(10, 0, 0)

@@ -1,7 +1,7 @@
 // The lines and marks that are drawn over the sky.
 import vectors { vec2 }
 import ./dome { Circle, Point }
-import ./halos { Halo }
+import ./halos { Half, Halo }
 import ./forest
 import ./patch { Patch, SunHeight }
 
@@ -37,10 +37,13 @@ pub view Viewfinder(patch: Patch) {
 }
 
 // A halo's name, in the color of the crystals that make it, on a short line from the halo.
-pub view Name(halo: Halo, sun: SunHeight) {
-  from = dome.project(halo.place(sun))
-  offset = offset_of(halo, sun)
-  to = from + offset
+// If it has to keep to one half of the dome, it may go to the halo's mirror image.
+pub view Name(halo: Halo, sun: SunHeight, half: Half?) {
+  usual = dome.project(halo.place(sun))
+  is_mirrored = (half == some(:left) and usual.x > 0.0) or (half == some(:right) and usual.x < 0.0)
+  offset = if half is none { offset_of(halo, sun) } else { offset_in_half(halo, sun, is_mirrored) }
+  mirror = vec2(if is_mirrored { -1.0 } else { 1.0 }, 1.0)
+  (from, to) = (usual * mirror, (usual + offset) * mirror)
 
   <g class="name kind-{halo.kind.name}">
     <path d="M {from.x * scale} {from.y * scale} L {to.x * scale} {to.y * scale}"/>
@@ -61,6 +64,17 @@ fn offset_of(halo: Halo, sun: SunHeight) -> Point {
     :circumscribed => vec2(0.0, 0.1)
     :supralateral => vec2(0.04, -0.09)
     :infralateral => vec2(-0.02, 0.08)
+  }
+}
+
+// The usual offset would put these on other words, or over the seam.
+fn offset_in_half(halo: Halo, sun: SunHeight, is_mirrored: Bool) -> Point {
+  match halo {
+    :large_ring | :supralateral if is_mirrored and sun <= 15 => vec2(0.0, 0.07)
+    :far_sundog if is_mirrored and 25 <= sun <= 40 => vec2(-0.1, 0.05)
+    :parhelic_circle if sun == 30 => vec2(-0.17, 0.005)
+    :parhelic_circle if sun >= 60 => vec2(0.11, -0.07)
+    else => offset_of(halo, sun)
   }
 }
 

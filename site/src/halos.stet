@@ -1,6 +1,6 @@
 // The names of the best known halos, and where the textbooks put them. This only places labels. It
 // has no part in drawing the sky.
-import ./cloud { Kind }
+import ./cloud { Cloud, Kind }
 import ./dome
 import ./optics { Vector }
 import ./patch { SunHeight }
@@ -29,6 +29,24 @@ pub table Halo     | title: Str             | kind: Kind | lowest: Int | highest
 
 pub fn named_at(sun: SunHeight) -> List<Halo> {
   Halo.all.filter(halo => halo.lowest <= sun <= halo.highest)
+}
+
+pub type Half = left | right
+
+// The one half of the dome that has this halo, if it shows two clouds side by side and just one of
+// them makes it.
+pub fn Halo.only_half(self, clouds: [Cloud]) -> Half? {
+  claim (result == some(:left))
+    == (clouds.size == 2 and clouds[0].shares(@kind) > 0 and clouds[1].shares(@kind) == 0)
+  claim (result == some(:right))
+    == (clouds.size == 2 and clouds[0].shares(@kind) == 0 and clouds[1].shares(@kind) > 0)
+
+  [left, right] = clouds else return none
+  match (left.shares(@kind) > 0, right.shares(@kind) > 0) {
+    (true, false) => :left
+    (false, true) => :right
+    else => none
+  }
 }
 
 // One direction in which the halo is bright, for a sun at which it's named.

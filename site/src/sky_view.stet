@@ -82,7 +82,7 @@ pub view SkyView() {
 view Names() {
   for halo in halos.named_at(watch.sun) {
     if watch.clouds_showing.any(cloud => cloud.shares(halo.kind) > 0) {
-      <Name halo={halo} sun={watch.sun}/>
+      <Name halo={halo} sun={watch.sun} half={halo.only_half(watch.clouds_showing)}/>
     }
   }
 }

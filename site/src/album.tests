@@ -72,3 +72,26 @@ test "an earlier photograph is developed again after a reload, and leads back to
   tab.click(css("#hidden-1"))
   expect tab.value("Sun height") == "20" and text_of(tab, "#aim") == "toward the sun, 42° up"
 }
+
+fn unveil(tab: BrowserTab) {
+  tab.click("Give my answer and unveil the sky")
+  tab.click("Unveil it")
+}
+
+test "a game that ends with no photograph says so, and the next one waits for its first again" {
+  set_time_limit(2m)
+  tab = open_game(5, 3, 2)
+  words = ".unused small, #candidates"
+  unveil(tab)
+  expect text_of(tab, words) == "No photographs were taken."
+  tab.click("Watch a new sky")
+  expect text_of(tab, words)
+    == "Your first photograph will show here, beside your test cloud. | It could be any of 66 mixtures."
+
+  tab.close()
+  other = open_game(5, 3, 2)
+  shoot(other, 16.0, 20.0)
+  shoot(other, 46.0, 10.0)
+  unveil(other)
+  expect text_of(other, words) == "15 mixtures fit the meter readings."
+}

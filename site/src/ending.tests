@@ -212,3 +212,19 @@ test "only an exact answer is called exact" {
   expect [0, 1, 3, 4].map(wrong => Text(headline(wrong)))
     == ["You read it exactly", "So very close", "A fair reading", "The ice had other ideas"]
 }
+
+// The result and the explorer are the ending's own. All else was written for a game that's going
+// on.
+test "all that the dome and the album say is still so at the ending" {
+  set_time_limit(2m)
+  (photos, words) = each(
+    (0, "The hidden cloud | 6 of 6 left | No photographs were taken."),
+    (1, "The hidden cloud | 5 of 6 left | 3 mixtures fit the meter readings."),
+  )
+
+  tab = open_game(8, 0, 2)
+  for _ in 0..photos { shoot(tab, 0.0, 44.0) }
+  answer(tab, 10, 0)
+  expect text_of(tab, ":is(.stage, .album) :is(p, small):not(.notes *)") == words
+  expect tab.name_of(css("#sky")) == "The sky."
+}

@@ -36,7 +36,11 @@ pub view Album() {
 }
 
 fn candidates_text(count: Int) -> Text {
-  if watch.game.photos.is_empty() { return "It could be any of {count} mixtures." }
+  if watch.game.photos.is_empty() {
+    if watch.game.is_unveiled { return "No photographs were taken." }
+    return "It could be any of {count} mixtures."
+  }
+
   "{count.with_noun("mixture fits", "mixtures fit")} the meter readings."
 }
 
@@ -86,7 +90,7 @@ view Unused(index: Size) {
   <div class="exposure unused">
     <span class="print">"{index + 1}"</span>
     <span class="print"></span>
-    if index == 0 {
+    if index == 0 and not watch.game.is_unveiled {
       <small>"Your first photograph will show here, beside your test cloud."</small>
     }
   </div>

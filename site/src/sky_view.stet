@@ -36,7 +36,7 @@ pub view SkyView() {
     class.waiting={skies.current is none}
     class.unveiled={watch.game.is_unveiled}
     role="application"
-    aria-label="The sky. The arrow keys aim, and Enter takes a photograph."
+    aria-label={if watch.game.is_unveiled { "The sky." } else { "The sky. The arrow keys aim, and Enter takes a photograph." }}
     tabindex="0"
     on.pointerdown={
       @is_pressed = event.button == 0

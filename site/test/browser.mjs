@@ -20,12 +20,12 @@ const types = {
 const keyCodes = { ArrowLeft: 37, ArrowUp: 38, ArrowRight: 39, ArrowDown: 40 }
 
 // Runs `play`, which is given a function that opens a game, and then stops all that was started.
-export async function withBrowser(play) {
+export async function withBrowser(play, extraFlags = []) {
   const server = createServer(serveSite).listen(0, "127.0.0.1")
   await once(server, "listening")
   const url = `http://127.0.0.1:${server.address().port}/`
   const profile = await mkdtemp(join(tmpdir(), "halos-"))
-  const flags = ["--headless", "--remote-debugging-pipe", `--user-data-dir=${profile}`]
+  const flags = ["--headless", "--remote-debugging-pipe", `--user-data-dir=${profile}`, ...extraFlags]
   // Chromium won't start as root otherwise.
   if (process.getuid() === 0) flags.push("--no-sandbox")
   const chromium = spawn(process.env.CHROME_PATH ?? "chromium", flags, {
@@ -118,12 +118,12 @@ class Tab {
 
   // Waits until the sky that's asked for has been traced and painted.
   async settle() {
-    await this.#frames()
+    await this.frames()
     await this.until(() => !!document.querySelector("#dome") && !document.querySelector(".progress"))
-    await this.#frames()
+    await this.frames()
   }
 
-  async #frames() {
+  async frames() {
     for (let frame = 0; frame < 3; frame++) await this.run(() => new Promise(requestAnimationFrame))
   }
 
@@ -224,6 +224,14 @@ class Tab {
       const dome = document.querySelector(".horizon").r.baseVal.value
       return { x: e / dome, y: f / dome, radius: frame / dome }
     })
+  }
+
+  // Takes the two photographs whose meters read 5 and 3 bars, if 5/3/2 is hidden.
+  async takeTwoPhotographs() {
+    for (const [bearing, height] of [[16, 20], [46, 10]]) {
+      await this.aim(bearing, height)
+      await this.click("Take photograph")
+    }
   }
 
   // Every canvas's own pixels, by its id.

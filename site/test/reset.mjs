@@ -1,0 +1,54 @@
+#!/usr/bin/env node
+// After the browser loses its pictures and restores them, each is as it was, pixel for pixel.
+//
+// This crashes Chromium's GPU process, which takes the canvases of every tab with it.
+import assert from "node:assert/strict"
+import { withBrowser } from "./browser.mjs"
+
+// Reading a canvas's pixels in place would move it off the GPU.
+function pictures() {
+  return [...document.querySelectorAll("canvas")].map(canvas => [canvas.id, canvas.toDataURL()])
+}
+
+function listen() {
+  window.awaited = new Set(document.querySelectorAll("canvas"))
+  window.replays = 0
+  document.addEventListener("contextrestored", event => awaited.delete(event.target), true)
+  document.addEventListener("animationstart", () => replays++)
+}
+
+// `tabs` has a name for each tab.
+async function checkReset(tabs) {
+  const inEach = step => Promise.all(Object.values(tabs).map(step))
+  const words = () => document.body.innerText + localStorage.game
+  await inEach(tab => tab.finishAnimations())
+  const [before, said] = [await inEach(tab => tab.run(pictures)), await inEach(tab => tab.run(words))]
+  await inEach(tab => tab.run(listen))
+  await Object.values(tabs)[0].send("Browser.crashGpuProcess")
+  await inEach(tab => tab.until(() => awaited.size === 0))
+  await inEach(tab => tab.frames())
+
+  const after = await inEach(tab => tab.run(pictures))
+  const changed = Object.keys(tabs).flatMap((name, at) => {
+    const now = new Map(after[at])
+    return before[at].filter(([id, png]) => now.get(id) !== png).map(([id]) => `#${id} ${name}`)
+  })
+
+  assert.deepEqual(changed, [])
+  assert.deepEqual(await inEach(tab => tab.run(words)), said)
+  assert.equal(Math.max(...await inEach(tab => tab.run(() => replays))), 0, "an animation played again")
+}
+
+await withBrowser(async open => {
+  const tab = await open([5, 3, 2])
+  await tab.setReducedMotion(false)
+  await tab.takeTwoPhotographs()
+  await checkReset({ "in the game": tab })
+
+  for (const button of ["Study photograph 1", "Test", "Wider"]) await tab.click(button)
+  await tab.slide("Exposure", -1)
+  await checkReset({ "at the light table": tab })
+
+  for (const button of ["Give my answer and unveil the sky", "Unveil it", "Half and half"]) await tab.click(button)
+  await checkReset({ "at the ending": tab })
+}, ["--disable-gpu-process-crash-limit"])

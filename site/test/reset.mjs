@@ -51,4 +51,31 @@ await withBrowser(async open => {
 
   for (const button of ["Give my answer and unveil the sky", "Unveil it", "Half and half"]) await tab.click(button)
   await checkReset({ "at the ending": tab })
+
+  // A picture may be out of sight, or left over from before the sun was moved.
+  const tabs = {}
+  for (const [name, buttons] of Object.entries({
+    "in the game": [],
+    "under a wide print": ["Study", "Wider"],
+    "at the ending": ["Give my answer and unveil the sky", "Unveil it"],
+    "under the ending's table": ["Give my answer and unveil the sky", "Unveil it", "Test", "Study"],
+  })) {
+    const tab = tabs[name] = await open([1, 7, 2])
+    await tab.takeTwoPhotographs()
+    for (const button of buttons) await tab.click(button)
+    await tab.run(() => { Worker.prototype.postMessage = () => {} })
+  }
+
+  await checkReset(tabs)
+  for (const tab of Object.values(tabs)) {
+    await tab.run(() => {
+      const sun = document.querySelector("[aria-label='Sun height']")
+      sun.value = 65
+      sun.dispatchEvent(new Event("input", { bubbles: true }))
+    })
+
+    await tab.until(() => !!document.querySelector(".waiting"))
+  }
+
+  await checkReset(Object.fromEntries(Object.entries(tabs).map(([name, tab]) => [`${name}, tracing`, tab])))
 }, ["--disable-gpu-process-crash-limit"])

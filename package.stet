@@ -19,5 +19,8 @@ limits site
   // A control can't act on a finger that's scrolling the page.
   only site/src/controls may use site/src/watch.move_sun, site/src/watch.mix, site/src/watch.aim_at
   only site/src/controls may use site/src/study.expose
+  // Whatever is painted is kept, to be painted again if the browser loses it.
+  only site/src/canvas may use site/src/painting.paint
+  only site/src/painting may use Canvas
 
 ui site/

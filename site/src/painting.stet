@@ -1,27 +1,54 @@
 // Puts developed pictures on a canvas.
 import browser
 import math { tau }
+import ./cloud { Cloud }
 import ./film { Pixels }
 import ./layer
 import ./lens
 import ./patch { Patch }
+import ./sky { Sky }
 
-pub fn pen_of(id: HtmlName) -> CanvasRenderingContext2D {
+// A photograph, and the patch of sky that it was cut from.
+pub data Inset { print: Pixels, patch: Patch }
+
+// A sky has too many pixels to copy and compare, so it's shared, and developed only as it's
+// painted.
+pub type Picture = print(Pixels) | sky(sky: Frozen<Sky>, cloud: Cloud, insets: Frozen<List<Inset>>)
+
+pub fn paint(id: HtmlName, picture: Picture) {
   canvas = document.element("#{id}").as<HTMLCanvasElement>() else panic("that isn't a canvas")
-  canvas.get_context("2d") else panic("a canvas of ours has no other kind of context")
+  pen = canvas.get_context("2d") else panic("a canvas of ours has no other kind of context")
+  image = match picture {
+    :print(pixels) => image_of(pixels, canvas.width)
+    :sky(sky, cloud, insets) => dome_of(sky.light.develop(cloud), insets.value)
+  }
+
+  pen.draw_image(image, 0, 0)
+}
+
+// This draws without the GPU, which blends in its own way, and may be gone after a reset.
+fn pen_of(image: OffscreenCanvas) -> OffscreenCanvasRenderingContext2D {
+  image.get_context("2d", will_read_frequently: true) else panic("a new canvas has a 2D context")
+}
+
+fn dome_of(half: Pixels, insets: [Inset]) -> OffscreenCanvas {
+  image = OffscreenCanvas(layer.height, layer.height)
+  pen = pen_of(image)
+  draw_sky(pen, half)
+  for inset in insets { draw_print(pen, inset.print, inset.patch) }
+  image
 }
 
 // Makes an image that can be turned, scaled and clipped as it's drawn.
-pub fn image_of(pixels: Pixels, width: Int) -> OffscreenCanvas {
+fn image_of(pixels: Pixels, width: Int) -> OffscreenCanvas {
   data = ImageData(Uint8ClampedArray(pixels), width)
   image = OffscreenCanvas(data.width, data.height)
-  pen = image.get_context("2d") else panic("a new canvas has a 2D context")
-  pen.put_image_data(data, 0, 0)
+  pen_of(image).put_image_data(data, 0, 0)
   image
 }
 
 // A picture of the sky has only its right half, so the left is that in a mirror.
-pub fn draw_sky(pen: CanvasRenderingContext2D, half: Pixels) {
+fn draw_sky(pen: OffscreenCanvasRenderingContext2D, half: Pixels) {
   image = image_of(half, layer.width)
   for side in [1, -1] {
     pen.set_transform(side, 0, 0, 1, layer.width, 0)
@@ -32,7 +59,7 @@ pub fn draw_sky(pen: CanvasRenderingContext2D, half: Pixels) {
 }
 
 // Lays a photograph on the dome, just where it was cut from.
-pub fn draw_print(pen: CanvasRenderingContext2D, print: Pixels, patch: Patch) {
+fn draw_print(pen: OffscreenCanvasRenderingContext2D, print: Pixels, patch: Patch) {
   (circle, up) = (patch.circle(), patch.upward())
   pen.save()
   pen.scale(layer.width, layer.width)

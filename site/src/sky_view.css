@@ -9,7 +9,7 @@
   user-select: none;
 }
 
-canvas {
+#unveiled, .test-sky {
   display: block;
   width: 100%;
   border-radius: 50%;

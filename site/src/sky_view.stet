@@ -1,14 +1,15 @@
 // The dome in the middle of the page. It shows the test cloud's sky, with the photographs of the
 // hidden cloud laid over it.
 import vectors { vec2 }
+import ./canvas { KeptCanvas }
 import ./chart { Border, Chart, HintRing, MirrorOutline, Name, Viewfinder }
 import ./cloud { Cloud }
 import ./controls
 import ./dome
 import ./halos
 import ./layer
-import ./painting
-import ./patch { Patch }
+import ./painting { Inset, Picture }
+import ./patch { Patch, SunHeight }
 import ./skies
 import ./touch
 import ./watch
@@ -17,12 +18,8 @@ pub view SkyView() {
   var is_pressed = false
   var shows_names = true
 
-  task repaint {
-    restart on skies.current?.sun, watch.game
-
-    await next_draw()
-    paint_test_sky()
-  }
+  live insets = Frozen.of(insets_at(watch.sun))
+  live picture = skies.current.map(sky => Picture.sky(sky, watch.game.test_cloud, @insets))
 
   // A finger aims only when it's lifted, so that it can still scroll the page.
   fn follow(event: PointerEvent) {
@@ -36,7 +33,13 @@ pub view SkyView() {
     class.waiting={skies.current is none}
     class.unveiled={watch.game.is_unveiled}
     role="application"
-    aria-label={if watch.game.is_unveiled { "The sky." } else { "The sky. The arrow keys aim, and Enter takes a photograph." }}
+    aria-label={
+      if watch.game.is_unveiled {
+        "The sky."
+      } else {
+        "The sky. The arrow keys aim, and Enter takes a photograph."
+      }
+    }
     tabindex="0"
     on.pointerdown={
       @is_pressed = event.button == 0
@@ -56,7 +59,7 @@ pub view SkyView() {
     on.keydown.enter={if not event.repeat { watch.photograph() }}
   >
     <div class="skies">
-      <canvas id="dome" width={layer.height} height={layer.height}></canvas>
+      <KeptCanvas id="dome" class="test-sky" side={layer.height} picture={@picture}/>
       if watch.game.answer() is some(answer) { <Unveiled answer={answer}/> }
     </div>
     <Chart>
@@ -92,40 +95,34 @@ fn aim(event: PointerEvent) {
   controls.ask(:aim(Patch.near(point)))
 }
 
-fn paint_test_sky() {
-  sky = skies.current else return
-  pen = painting.pen_of("dome")
-  painting.draw_sky(pen, sky.light.develop(watch.game.test_cloud))
-  if watch.game.is_unveiled { return }
+fn insets_at(sun: SunHeight) -> List<Inset> {
+  var insets = List<Inset>()
+  if watch.game.is_unveiled { return insets }
 
   for index, photo in watch.game.photos {
-    if photo.sun == sky.sun and watch.prints[index] is some(prints) {
-      painting.draw_print(pen, prints.hidden, photo.patch)
+    if photo.sun == sun and watch.prints[index] is some(prints) {
+      insets.push(Inset { print: prints.hidden, patch: photo.patch })
     }
   }
+
+  insets
 }
 
 // The hidden cloud's whole sky lies over the test cloud's. The style sheet opens it out from the
 // sun, with a rim at its edge, which is all there is to see if the answer is right.
 view Unveiled(answer: Cloud) {
-  task repaint {
-    restart on skies.current?.sun, answer
-
-    await next_draw()
-    sky = skies.current else return
-    painting.draw_sky(painting.pen_of("unveiled"), sky.light.develop(answer))
-  }
+  live picture = skies.current.map(sky => Picture.sky(sky, answer, Frozen.of([])))
 
   sun = dome.project(dome.direction(0.0, F64(watch.sun)))
   from_top = (sun.y + 1.0) * 50.0
 
-  <canvas
+  <KeptCanvas
     id="unveiled"
     class="shows-{watch.showing.name}"
     style.--sun="{from_top}%"
-    width={layer.height}
-    height={layer.height}
-  ></canvas>
+    side={layer.height}
+    picture={@picture}
+  />
 
   // The rim stays here, unseen, under the other choices. Drawn afresh, it would start again.
   <div class="rim shows-{watch.showing.name}" style.--sun="{from_top}%"></div>

@@ -79,3 +79,11 @@ await withBrowser(async open => {
 
   await checkReset(Object.fromEntries(Object.entries(tabs).map(([name, tab]) => [`${name}, tracing`, tab])))
 }, ["--disable-gpu-process-crash-limit"])
+
+// At the third crash, Chromium gives up on a GPU. What it draws with then blends a little differently.
+await withBrowser(async open => {
+  const tab = await open([5, 3, 2])
+  await tab.setReducedMotion(true)
+  await tab.takeTwoPhotographs()
+  for (const crash of [1, 2, 3]) await checkReset({ [`after crash ${crash} of a GPU`]: tab })
+}, ["--use-angle=swiftshader", "--ignore-gpu-blocklist", "--enable-gpu-rasterization"])

@@ -241,11 +241,12 @@ class Tab {
   }
 
   // What the screen shows where an element is, with all that lies over it and under it.
-  async screenshot(selector) {
-    const clip = await this.run(selector => {
-      const { x, y, width, height } = document.querySelector(selector).getBoundingClientRect()
-      return { x: x + scrollX, y: y + scrollY, width, height, scale: 1 }
-    }, selector)
+  async screenshot(selector, margin = 0) {
+    const clip = await this.run((selector, margin) => {
+      const box = document.querySelector(selector).getBoundingClientRect()
+      const [x, y] = [box.x + scrollX - margin, box.y + scrollY - margin]
+      return { x, y, width: box.width + 2 * margin, height: box.height + 2 * margin, scale: 1 }
+    }, selector, margin)
 
     const { data } = await this.send("Page.captureScreenshot", { clip })
     return new Picture(await this.run(`png => (${unpack})(png).then(${pack})`, data))
@@ -288,6 +289,18 @@ class Tab {
     const features = [{ name: "prefers-reduced-motion", value }]
     await this.send("Emulation.setEmulatedMedia", { features })
   }
+
+  // Turns on the "dark" or the "light" high-contrast theme, or neither, with nothing in motion.
+  async forceColors(theme) {
+    const features = Object.entries({
+      "forced-colors": theme ? "active" : "none",
+      "prefers-color-scheme": theme ?? "dark",
+      "prefers-reduced-motion": "reduce",
+    }).map(([name, value]) => ({ name, value }))
+
+    await this.send("Emulation.setEmulatedMedia", { features })
+    await this.settle()
+  }
 }
 
 // These two run in the page.
@@ -316,6 +329,21 @@ class Picture {
   brightness() {
     const rows = this.bytes.length / 4 / this.width
     return this.bytes[4 * (Math.floor(rows / 2) * this.width + Math.floor(this.width / 2)) + 1]
+  }
+
+  // The greatest contrast between a pixel and the other's, as WCAG measures it, from 1 to 21.
+  contrast(other) {
+    const linear = level => level <= 10 ? level / 3294 : ((level / 255 + 0.055) / 1.055) ** 2.4
+    const light = ({ bytes }, at) =>
+      0.05 + 0.2126 * linear(bytes[at]) + 0.7152 * linear(bytes[at + 1]) + 0.0722 * linear(bytes[at + 2])
+
+    let most = 1
+    for (let at = 0; at < this.bytes.length; at += 4) {
+      const ratio = light(this, at) / light(other, at)
+      most = Math.max(most, ratio, 1 / ratio)
+    }
+
+    return most
   }
 
   // The square in the middle that's half as wide.

@@ -28,6 +28,46 @@ async function barsOf(tab, photograph, cloud) {
   return bars
 }
 
+// Numbers one of each sort of shape, label in a drawing, and empty box, and returns their names.
+function numberMarks() {
+  const sortOf = element => `${element.tagName}.${[...element.classList].join(".")}`
+  const marks = new Map()
+  for (const element of document.querySelectorAll("main *")) {
+    delete element.dataset.mark
+    const isMark = element.matches("svg *") ? !element.children.length : !element.childNodes.length
+    if (!isMark || element.matches("input, br, button svg *")) continue
+    if (!element.checkVisibility({ visibilityProperty: true })) continue
+    const name = `${sortOf(element.parentNode)} > ${sortOf(element)} ${element.textContent}`
+    if (!marks.has(name)) marks.set(name, element)
+  }
+
+  return [...marks].map(([name, element], number) => (element.dataset.mark = number, name))
+}
+
+// Each mark stands out about as well as in the page's own colors, or else well enough to be read.
+// The sky and the prints don't change at all.
+async function faultsOf(tabs, pictures) {
+  const inEach = step => Promise.all(tabs.map(step))
+  const [names] = await inEach(tab => tab.run(numberMarks))
+  const faults = []
+  for (const [number, name] of names.entries()) {
+    const [usual, ...forced] = await inEach(tab => contrastOf(tab, `[data-mark="${number}"]`))
+    themes.forEach((theme, at) => {
+      if (forced[at] < Math.min(0.8 * usual, 4.5)) faults.push(`${name} is faint in the ${theme} theme`)
+    })
+  }
+
+  for (const picture of pictures) {
+    const [usual, ...forced] = await inEach(tab => tab.screenshot(picture))
+    themes.forEach((theme, at) => {
+      const changed = forced[at].differences(usual, (x, y) => Math.hypot(x, y) < 0.8)
+      if (changed > 0) faults.push(`${picture} is recolored in the ${theme} theme`)
+    })
+  }
+
+  return faults
+}
+
 await withBrowser(async open => {
   await Promise.all(themes.map(async theme => {
     const tab = await open([5, 3, 2])
@@ -43,4 +83,26 @@ await withBrowser(async open => {
       assert(await contrastOf(tab, mark) > 7, `${mark} is faint in the ${theme} theme`)
     }
   }))
+})
+
+await withBrowser(async open => {
+  const tabs = await Promise.all([null, ...themes].map(async theme => {
+    const tab = await open([5, 3, 2])
+    await tab.forceColors(theme)
+    await tab.takeTwoPhotographs()
+    return tab
+  }))
+
+  const faults = []
+  for (const [buttons, pictures] of [
+    [["Hint"], ["#sky", "#hidden-1", "#test-1"]],
+    [["Study", "Wider", "More"], ["#large-print", "#only-plates"]],
+    [["Give my answer and unveil the sky", "Unveil it", "Half and half"], ["#sky"]],
+  ]) {
+    for (const button of buttons) await Promise.all(tabs.map(tab => tab.click(button)))
+    await Promise.all(tabs.map(tab => tab.finishAnimations()))
+    faults.push(...await faultsOf(tabs, pictures))
+  }
+
+  assert.deepEqual([...new Set(faults)], [])
 })

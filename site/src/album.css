@@ -131,3 +131,8 @@ i {
 @media (max-width: 70rem) {
   li:has(.unused) + li { display: none }
 }
+
+@media (forced-colors: active) {
+  i { border: 1px solid ButtonText; background: ButtonFace }
+  .lit { background: ButtonText }
+}

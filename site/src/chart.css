@@ -82,3 +82,8 @@ text {
   .name text { font-size: 18px }
   .number { font-size: 17px }
 }
+
+/* These lie on the page, and not on the sky. */
+@media (forced-colors: active) {
+  .outside { fill: CanvasText; stroke: Canvas; stroke-width: 3; paint-order: stroke; font-weight: 700 }
+}

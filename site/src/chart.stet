@@ -19,8 +19,8 @@ pub view Chart(children: view()) {
     <Note at={dome.project(dome.direction(0.0, 90.0))} class="place">"overhead"</Note>
     <Note at={dome.project(dome.direction(135.0, 30.0))} class="place">"30°"</Note>
     <Note at={dome.project(dome.direction(135.0, 60.0))} class="place">"60°"</Note>
-    <Note at={vec2(0.0, -1.03)} class="place">"horizon behind you"</Note>
-    <Note at={vec2(0.0, 1.035)} class="place">"horizon ahead"</Note>
+    <Note at={vec2(0.0, -1.03)} class="place outside">"horizon behind you"</Note>
+    <Note at={vec2(0.0, 1.035)} class="place outside">"horizon ahead"</Note>
     children()
   </svg>
 }

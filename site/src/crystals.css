@@ -29,3 +29,8 @@
 @keyframes tumble {
   to { transform: rotate(1turn) }
 }
+
+@media (forced-colors: active) {
+  .crystal { stroke: CanvasText }
+  .outline { fill: color-mix(in srgb, currentColor 40%, transparent) }
+}

@@ -65,6 +65,7 @@ figcaption small { margin-block: -1rem; line-height: 1; text-align: left }
   border-radius: 50%;
   box-shadow: 0 0 0 1px #0a153080, inset 0 0 0 1px #0a153080;
   pointer-events: none;
+  forced-color-adjust: none;
 }
 
 .choices { display: flex; flex-wrap: wrap; justify-content: center; gap: 0.5rem 0.75rem }

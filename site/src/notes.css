@@ -32,3 +32,7 @@ li {
 b { padding-block: 0.25rem; font-weight: 500 }
 .right { color: var(--match) }
 .wrong { color: var(--gold) }
+
+@media (forced-colors: active) {
+  .written { text-decoration: underline }
+}

@@ -16,7 +16,7 @@
 }
 
 /* The two skies fade as one picture, or one would show through the other. */
-.skies { transition: opacity 0.3s }
+.skies { transition: opacity 0.3s; forced-color-adjust: none }
 .waiting .skies { opacity: 0.3 }
 
 .progress {

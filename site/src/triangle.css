@@ -41,3 +41,10 @@ text {
 @media (max-width: 46rem) {
   svg { width: 15.5rem; margin: auto }
 }
+
+/* A high-contrast theme changes the panel, but not a drawing's own colors. */
+@media (forced-colors: active) {
+  .dot { color: CanvasText }
+  text { fill: CanvasText }
+  .chosen { stroke: CanvasText }
+}

@@ -50,18 +50,22 @@ async function faultsOf(tabs, pictures) {
   const inEach = step => Promise.all(tabs.map(step))
   const [names] = await inEach(tab => tab.run(numberMarks))
   const faults = []
-  for (const [number, name] of names.entries()) {
-    const [usual, ...forced] = await inEach(tab => contrastOf(tab, `[data-mark="${number}"]`))
-    themes.forEach((theme, at) => {
-      if (forced[at] < Math.min(0.8 * usual, 4.5)) faults.push(`${name} is faint in the ${theme} theme`)
-    })
-  }
 
+  // The chart is left to its marks, since a thin line is smoothed differently when its bounds change.
+  const putBack = await inEach(tab => tab.addStyle(".chart { display: none !important }"))
   for (const picture of pictures) {
     const [usual, ...forced] = await inEach(tab => tab.screenshot(picture))
     themes.forEach((theme, at) => {
       const changed = forced[at].differences(usual, (x, y) => Math.hypot(x, y) < 0.8)
       if (changed > 0) faults.push(`${picture} is recolored in the ${theme} theme`)
+    })
+  }
+
+  await Promise.all(putBack.map(undo => undo()))
+  for (const [number, name] of names.entries()) {
+    const [usual, ...forced] = await inEach(tab => contrastOf(tab, `[data-mark="${number}"]`))
+    themes.forEach((theme, at) => {
+      if (forced[at] < Math.min(0.8 * usual, 4.5)) faults.push(`${name} is faint in the ${theme} theme`)
     })
   }
 

@@ -4,16 +4,27 @@ import assert from "node:assert/strict"
 import { withBrowser } from "./browser.mjs"
 
 const route = [
+  "How to play",
+  "Back to the sky",
+  "Hint",
   "Study photograph 1",
+  "Wider",
   "More plates",
+  "Fewer tumbling",
   "Back to the sky",
   "Give my answer and unveil the sky",
   "Unveil it",
+  "Half and half",
+  "Study photograph 2",
 ]
 
-const windows = [[390, 800]]
+// These take in phones both ways up, and both sides of each change of layout.
+const windows = [
+  [360, 640], [390, 800], [430, 932], [480, 800], [520, 800], [800, 390],
+  [768, 1024], [1104, 800], [1105, 800], [1681, 1050], [1920, 1080],
+]
 
-// Whatever lies outside the window, its panel or its button, or has shrunk.
+// Whatever lies outside the window, its panel or its button, covers something else, or has shrunk.
 function faults() {
   const found = [], page = document.documentElement
   if (page.scrollWidth > page.clientWidth) found.push("the page scrolls sideways")
@@ -23,6 +34,7 @@ function faults() {
     .filter(isShown)
     .map(element => ({
       name: element.ariaLabel ?? (element.id || element.innerText || element.tagName),
+      element,
       holder: element.parentElement,
       box: element.getBoundingClientRect(),
     }))
@@ -43,27 +55,48 @@ function faults() {
     if (box.left < frame.left - 0.5 || box.right > frame.right + 0.5) found.push(`"${name}" sticks out`)
   }
 
+  // A line's box is taller than its letters, so only its middle counts.
+  const solid = parts.filter(part => part.isText || part.element.matches("button:not(.plain), input, i"))
+  const middle = ({ box }) => box.top + box.height / 2
+  for (const one of solid) {
+    if (one.box.width < 4) found.push(`"${one.name}" is squeezed`)
+    for (const other of solid) {
+      if (one === other || one.element?.contains(other.holder) || other.element?.contains(one.holder)) continue
+      if (one.holder.closest("dialog") !== other.holder.closest("dialog")) continue
+      const isBeside = one.box.right < other.box.left + 1 || other.box.right < one.box.left + 1
+      if (!isBeside && other.box.top < middle(one) && middle(one) < other.box.bottom) {
+        found.push(`"${one.name}" and "${other.name}" overlap`)
+      }
+    }
+  }
+
   return found
 }
 
 await withBrowser(async open => {
   const found = new Set()
-  const tab = await open([5, 3, 2])
-  async function check() {
-    for (const [width, height] of windows) {
-      await tab.resize(width, height)
-      await tab.frames()
-      for (const fault of await tab.run(faults)) found.add(`at ${width} by ${height}, ${fault}`)
+
+  // A touch screen gets larger buttons.
+  await Promise.all(["a mouse", "a touch screen"].map(async device => {
+    const tab = await open([5, 3, 2])
+    if (device === "a touch screen") await tab.addTouchScreen()
+    await tab.setReducedMotion(false)
+    async function check() {
+      for (const [width, height] of windows) {
+        await tab.resize(width, height)
+        await tab.finishAnimations()
+        for (const fault of await tab.run(faults)) found.add(`at ${width} by ${height} with ${device}, ${fault}`)
+      }
     }
-  }
 
-  await check()
-  await tab.takeTwoPhotographs()
-  await check()
-  for (const button of route) {
-    await tab.click(button)
     await check()
-  }
+    await tab.takeTwoPhotographs()
+    await check()
+    for (const button of route) {
+      await tab.click(button)
+      await check()
+    }
+  }))
 
-  assert.deepEqual([...found], [])
+  assert.equal(found.size, 0, `${found.size} faults:\n${[...found].sort().join("\n")}`)
 }, ["--blink-settings=defaultFontSize=24"])

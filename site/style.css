@@ -31,6 +31,7 @@ html { font-size: clamp(100%, min(2.05vh, 1.15vw), 150%) }
 html, body, main { background: var(--night) }
 
 main {
+  container-type: inline-size;
   display: grid;
   grid-template-columns: 19.5rem minmax(0, 1fr) 19.5rem;
   align-items: start;
@@ -104,4 +105,9 @@ input[type=range] { touch-action: pan-y pinch-zoom }
   .controls { display: contents }
   .controls > header { order: -2 }
   .stage { --dome-width: 100%; position: relative; top: 0; grid-area: auto; order: -1; width: 100%; margin: 0 }
+}
+
+/* Large text leaves a phone less room than the narrowest has at the usual size, so its rows wrap. */
+@container (width < 17.5rem) {
+  .panel { grid-template-columns: minmax(0, 1fr) }
 }

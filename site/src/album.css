@@ -136,3 +136,10 @@ i {
   i { border: 1px solid ButtonText; background: ButtonFace }
   .lit { background: ButtonText }
 }
+
+@container (width < 17.5rem) {
+  /* The meters go under the prints. */
+  .notes, .unused small { grid-column: 1 / -1 }
+  .headings span:last-child { display: none }
+  .study { top: 1rem }
+}

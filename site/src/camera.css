@@ -27,3 +27,8 @@ output {
 
 .hint { color: var(--match) }
 .warning { color: var(--gold) }
+
+@container (width < 17.5rem) {
+  .buttons { flex-wrap: wrap }
+  .buttons button { flex: auto; white-space: normal }
+}

@@ -28,3 +28,9 @@ b { color: var(--foreground) }
 
 .segmented { width: 100% }
 .segmented button { flex: auto }
+
+@container (width < 17.5rem) {
+  .unveil { padding-block: 0.4rem; white-space: normal }
+  figcaption { flex-direction: column }
+  .segmented button { padding-inline: 0.3rem; white-space: normal }
+}

@@ -131,3 +131,13 @@ li {
   figure { grid-area: 1 / 1 / span 3 }
   .mount { width: 100% }
 }
+
+@container (width < 17.5rem) {
+  #light-table, #viewer { grid-template-columns: minmax(0, 1fr) }
+  header, label { flex-wrap: wrap }
+  input[type=range] { flex-basis: 100%; order: 1 }
+  output { margin-left: auto }
+  figcaption { flex-direction: column; justify-content: start; gap: 0; min-height: 2.3rem }
+  figcaption small { margin-block: 0 }
+  br { display: none }
+}

@@ -22,3 +22,8 @@ b {
   font-size: 1.35rem;
   line-height: 1.1;
 }
+
+@container (width < 17.5rem) {
+  .kinds { gap: 0.5rem; align-items: start }
+  li { flex: 1; text-align: center }
+}

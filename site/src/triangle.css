@@ -48,3 +48,7 @@ text {
   text { fill: CanvasText }
   .chosen { stroke: CanvasText }
 }
+
+@container (width < 17.5rem) {
+  svg { max-width: 100% }
+}

@@ -20,7 +20,7 @@ const route = [
 
 // These take in phones both ways up, and both sides of each change of layout.
 const windows = [
-  [360, 640], [390, 800], [430, 932], [480, 800], [520, 800], [800, 390],
+  [320, 568], [360, 640], [390, 800], [430, 932], [480, 800], [520, 800], [800, 390],
   [768, 1024], [1104, 800], [1105, 800], [1681, 1050], [1920, 1080],
 ]
 

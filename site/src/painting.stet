@@ -11,8 +11,7 @@ import ./sky { Sky }
 // A photograph, and the patch of sky that it was cut from.
 pub data Inset { print: Pixels, patch: Patch }
 
-// A sky has too many pixels to copy and compare, so it's shared, and developed only as it's
-// painted.
+// A sky has too many pixels to copy and compare, so it's developed only as it's painted.
 pub type Picture = print(Pixels) | sky(sky: Frozen<Sky>, cloud: Cloud, insets: Frozen<List<Inset>>)
 
 pub fn paint(id: HtmlName, picture: Picture) {
@@ -26,29 +25,32 @@ pub fn paint(id: HtmlName, picture: Picture) {
   pen.draw_image(image, 0, 0)
 }
 
-// This draws without the GPU, which blends in its own way, and may be gone after a reset.
-fn pen_of(image: OffscreenCanvas) -> OffscreenCanvasRenderingContext2D {
+// An image is made without the GPU, which blends in its own way, and may be gone after a reset.
+// It isn't an OffscreenCanvas, since that would leave a photograph's edge jagged.
+fn blank_image(width: Int, height: Int) -> CanvasRenderingContext2D {
+  image = document.create_element("canvas")
+  image.width = width
+  image.height = height
   image.get_context("2d", will_read_frequently: true) else panic("a new canvas has a 2D context")
 }
 
-fn dome_of(half: Pixels, insets: [Inset]) -> OffscreenCanvas {
-  image = OffscreenCanvas(layer.height, layer.height)
-  pen = pen_of(image)
+fn dome_of(half: Pixels, insets: [Inset]) -> HTMLCanvasElement {
+  pen = blank_image(layer.height, layer.height)
   draw_sky(pen, half)
   for inset in insets { draw_print(pen, inset.print, inset.patch) }
-  image
+  pen.canvas
 }
 
 // Makes an image that can be turned, scaled and clipped as it's drawn.
-fn image_of(pixels: Pixels, width: Int) -> OffscreenCanvas {
+fn image_of(pixels: Pixels, width: Int) -> HTMLCanvasElement {
   data = ImageData(Uint8ClampedArray(pixels), width)
-  image = OffscreenCanvas(data.width, data.height)
-  pen_of(image).put_image_data(data, 0, 0)
-  image
+  pen = blank_image(data.width, data.height)
+  pen.put_image_data(data, 0, 0)
+  pen.canvas
 }
 
 // A picture of the sky has only its right half, so the left is that in a mirror.
-fn draw_sky(pen: OffscreenCanvasRenderingContext2D, half: Pixels) {
+fn draw_sky(pen: CanvasRenderingContext2D, half: Pixels) {
   image = image_of(half, layer.width)
   for side in [1, -1] {
     pen.set_transform(side, 0, 0, 1, layer.width, 0)
@@ -59,7 +61,7 @@ fn draw_sky(pen: OffscreenCanvasRenderingContext2D, half: Pixels) {
 }
 
 // Lays a photograph on the dome, just where it was cut from.
-fn draw_print(pen: OffscreenCanvasRenderingContext2D, print: Pixels, patch: Patch) {
+fn draw_print(pen: CanvasRenderingContext2D, print: Pixels, patch: Patch) {
   (circle, up) = (patch.circle(), patch.upward())
   pen.save()
   pen.scale(layer.width, layer.width)

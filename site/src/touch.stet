@@ -10,8 +10,7 @@ pub type Move = sun(Int) | exposure(Int) | mix(Cloud) | aim(Patch)
 // A finger that lands on a gliding page is there to stop it, and can't tap.
 pub type Touch = lifted | undecided(from: Point, can_tap: Bool, held: Move?) | dragging | scrolling
 
-// A pointer that can scroll lands before its touch begins, so a control mustn't ask for a move
-// then.
+// Such a pointer lands before its touch begins, which is too soon for a control to ask for a move.
 pub fn can_scroll(pointer: PointerEvent) -> Bool { pointer.touch or pointer.pen }
 
 // A finger hasn't started in any direction until it's gone this many pixels.
@@ -20,8 +19,11 @@ const wobble = 8.0
 // This and the next two return the move that's to be made now.
 pub fn Touch.ask(edit self, move: Move) -> Move? {
   claim result == if old self is :lifted | :dragging { some(move) } else { none }
-  claim (self is :scrolling) == (old self is :scrolling)
-  claim (self is :undecided(_, _, _)) == (old self is :undecided(_, _, _))
+  claim if old self is :undecided(from, can_tap, _) {
+    identical(self, Touch.undecided(from, can_tap, move))
+  } else {
+    identical(self, old self)
+  }
 
   match self {
     :lifted | :dragging => return move
@@ -33,16 +35,18 @@ pub fn Touch.ask(edit self, move: Move) -> Move? {
 }
 
 pub fn Touch.slide(edit self, to: Point) -> Move? {
-  claim if old self is :scrolling { self is :scrolling }
-  claim if old self is :dragging { self is :dragging }
+  claim if old self is not :undecided(_, _, _) { identical(self, old self) and result is none }
   claim if result is not none { self is :dragging }
-  claim if old self is :undecided(from, _, _) and self is :dragging {
-    (to.x - from.x).abs() > (to.y - from.y).abs()
+  claim if old self is :undecided(from, _, held) {
+    (sideways, upright) = ((to.x - from.x).abs(), (to.y - from.y).abs())
+    (if upright >= 8.0 and upright >= sideways { self is :scrolling })
+      and (if sideways >= 8.0 and sideways > upright { self is :dragging and result == held })
+      and (if sideways < 8.0 and upright < 8.0 { identical(self, old self) })
   }
 
   :undecided(from, _, held) = self else return none
   (across, down) = ((to.x - from.x).abs(), (to.y - from.y).abs())
-  if max(across, down) < wobble { return none }
+  if across < wobble and down < wobble { return none }
 
   // The browser scrolls at a tie.
   is_sideways = across > down
@@ -52,7 +56,7 @@ pub fn Touch.slide(edit self, to: Point) -> Move? {
 
 pub fn Touch.lift(edit self) -> Move? {
   claim self is :lifted
-  claim if result is not none { old self is :undecided(_, true, _) }
+  claim result == if old self is :undecided(_, true, held) { held } else { none }
 
   :undecided(_, true, held) = replace(edit self, :lifted) else return none
   held

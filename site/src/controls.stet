@@ -26,7 +26,7 @@ fn make(move: Move?) {
 task follow_finger {
   document.on_touchstart(event => land(event), passive: true)
   document.on_touchmove(event => make(@finger.slide(place_of(event))), passive: true)
-  document.on_touchend(event => if event.touches.is_empty() { make(@finger.lift()) })
+  document.on_touchend(event => if event.touches.is_empty() { lift(event) })
   document.on_touchcancel(_ => @finger = :lifted)
   document.on_pointercancel(_ => if @finger is not :lifted { @finger = :scrolling })
   document.on_scroll(_ => if @finger is :scrolling { @is_gliding = true })
@@ -51,7 +51,13 @@ fn land(event: TouchEvent) {
   }
 }
 
+// The browser may not have told of a short move.
+fn lift(event: TouchEvent) {
+  make(@finger.slide(place_of(event)))
+  make(@finger.lift())
+}
+
 fn place_of(event: TouchEvent) -> Point {
-  first = event.touches.first() else panic("a finger is down")
+  first = event.changed_touches.first() else panic("a touch event is about a finger")
   vec2(first.client_x, first.client_y)
 }

@@ -119,6 +119,18 @@ test "a tap sets a slider, and so does a drag that starts sideways" {
   expect text_of(tab, ".kinds b") == "7 | 2 | 1" and tab.value("Plates") == "7"
 }
 
+test "a tap may wobble, but a swipe that's too short to scroll isn't a tap" {
+  tab = open_phone()
+  center(tab, shares)
+  x = 0.88 * tab.bounding_box(css(shares)).width
+  for (distance, mixture) in [(12.0, "3 | 3 | 4"), (4.0, "3 | 6 | 1")] {
+    tab.finger_down(css(shares), x, 12.0)
+    tab.finger_move(css(shares), x, 12.0 + distance)
+    tab.finger_up()
+    expect text_of(tab, ".kinds b") == mixture
+  }
+}
+
 test "a touch whose end hasn't been heard doesn't stop the keys or the mouse" {
   tab = open_phone()
   tab.finger_down(css("h1"), 10.0, 10.0)

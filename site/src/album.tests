@@ -1,5 +1,5 @@
 import test_tabs { BrowserTab, TestColor, css, wait }
-import ./playing { mix, open_game, set_sun, shoot, text_of }
+import ./playing { mix, open_game, set_sun, shoot, take_two_photographs, text_of, unveil_anyway }
 
 with test_tabs
 
@@ -73,16 +73,11 @@ test "an earlier photograph is developed again after a reload, and leads back to
   expect tab.value("Sun height") == "20" and text_of(tab, "#aim") == "toward the sun, 42° up"
 }
 
-fn unveil(tab: BrowserTab) {
-  tab.click("Give my answer and unveil the sky")
-  tab.click("Unveil it")
-}
-
 test "a game that ends with no photograph says so, and the next one waits for its first again" {
   set_time_limit(2m)
   tab = open_game(5, 3, 2)
   words = ".unused small, #candidates"
-  unveil(tab)
+  unveil_anyway(tab)
   expect text_of(tab, words) == "No photographs were taken."
   tab.click("Watch a new sky")
   expect text_of(tab, words)
@@ -90,8 +85,7 @@ test "a game that ends with no photograph says so, and the next one waits for it
 
   tab.close()
   other = open_game(5, 3, 2)
-  shoot(other, 16.0, 20.0)
-  shoot(other, 46.0, 10.0)
-  unveil(other)
+  take_two_photographs(other)
+  unveil_anyway(other)
   expect text_of(other, words) == "15 mixtures fit the meter readings."
 }

@@ -1,5 +1,8 @@
-import test_tabs { BrowserTab, css, open_blank_tab, open_tab, wait }
-import ./playing { brightness, mix, open_game, open_page, place_of, set_sun, text_of }
+import test_tabs { BrowserTab, css, open_tab, wait }
+import ./playing {
+  brightness, mix, open_game, open_page, open_touch_screen, place_of, set_sun, text_of,
+  unveil_anyway,
+}
 
 with test_tabs
 
@@ -37,8 +40,7 @@ test "the names follow the sun and the test cloud, and never give the hidden clo
 
   tab.click("Name the halos")
   set_sun(tab, 65)
-  tab.click("Give my answer and unveil the sky")
-  tab.click("Unveil it")
+  unveil_anyway(tab)
   expect text_of(tab, ".name") == "parhelic circle | circumhorizontal arc"
   tab.click("Half and half")
   expect text_of(tab, ".name") == "46° halo | parhelic circle | circumhorizontal arc"
@@ -47,12 +49,7 @@ test "the names follow the sun and the test cloud, and never give the hidden clo
 }
 
 test "the page fits a phone and a tablet, and a finger aims only as it's lifted" {
-  tab = open_blank_tab()
-  tab.add_touch_screen()
-  tab.resize(each(360, 800), 700)
-  tab.visit("/")
-  wait(100ms)
-
+  tab = open_touch_screen(each(360, 800), 700)
   (x, y) = place_of(tab, -60.0, 30.0)
   tab.finger_down(css("#dome"), x, y)
   expect text_of(tab, "#aim") == "24° right, 20° up"

@@ -1,5 +1,7 @@
 import test_tabs { BrowserTab, css, open_tab, wait }
-import ./playing { aim, gap_between, open_game, open_page, place_of, set_sun, shoot, text_of }
+import ./playing {
+  aim, gap_between, open_game, open_page, place_of, set_sun, shoot, text_of, unveil_button,
+}
 
 with test_tabs
 
@@ -137,7 +139,7 @@ test "looking back, there's an outline but no warning, and unveiling takes the o
   expect text_of(tab, "#advice") == "You're looking back. The sun has already climbed to 30°."
   expect outlines(tab) == 1
 
-  tab.click("Give my answer and unveil the sky")
+  tab.click(unveil_button)
   expect outlines(tab) == 0 and tab.count(css(".border")) == 1
 }
 

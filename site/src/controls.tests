@@ -1,5 +1,5 @@
-import test_tabs { BrowserTab, css, open_blank_tab, wait }
-import ./playing { is_studying, saved_game, study, text_of }
+import test_tabs { BrowserTab, css, wait }
+import ./playing { is_studying, open_touch_screen, saved_game, study, text_of }
 
 with test_tabs
 
@@ -7,15 +7,7 @@ const triangle = "#mixtures"
 const shares = ".panel [aria-label='Shares']"
 const sun = "[aria-label='Sun height']"
 
-fn open_phone() -> BrowserTab {
-  tab = open_blank_tab()
-  tab.add_touch_screen()
-  tab.resize(390, 800)
-  tab.store(:local, "game", saved_game(5, 3, 2))
-  tab.visit("/")
-  wait(100ms)
-  tab
-}
+fn open_phone() -> BrowserTab { open_touch_screen(390, 800, save: saved_game(5, 3, 2)) }
 
 // Scrolls until an element is in the middle of the screen, or as near that as it'll go.
 fn center(tab: BrowserTab, selector: Str) {

@@ -3,16 +3,12 @@ import test_tabs { BrowserTab, css, wait }
 import ./game { Game }
 import ./meter { Glow }
 import ./patch { Patch }
-import ./playing { brightness, mix, open_game, open_page, place_of, set_sun, shoot, text_of }
+import ./playing {
+  brightness, hidden_recipe, mix, open_game, open_page, set_sun, shoot, text_of, unveil_anyway,
+  unveil_button,
+}
 
 with test_tabs
-
-const unveil_button = "Give my answer and unveil the sky"
-
-fn unveiled_brightness(tab: BrowserTab, bearing: F64, height: F64) -> Int {
-  (x, y) = place_of(tab, bearing, height)
-  tab.color_at(css("#unveiled"), x, y).g
-}
 
 test "the right answer wins, and its sky is the hidden one" {
   tab = open_game(1, 7, 2)
@@ -27,7 +23,7 @@ test "the right answer wins, and its sky is the hidden one" {
   expect text_of(tab, "#result h2") == "You read it exactly" and tab.is_focused(css("#result"))
   expect text_of(tab, "#score") == "10 of 10 shares right, with 2 photographs and 1 hint."
   for (bearing, height) in [(0.0, 43.0), (-25.0, 20.0), (120.0, 20.0), (0.0, 66.0)] {
-    expect unveiled_brightness(tab, bearing, height) == brightness(tab, bearing, height)
+    expect brightness(tab, bearing, height, canvas: "#unveiled") == brightness(tab, bearing, height)
   }
 }
 
@@ -40,23 +36,21 @@ test "an answer that a meter contradicts is asked about first, and can be taken 
   expect tab.count(css("#result")) == 0
 
   mix(tab, 6, 3)
-  tab.click(unveil_button)
-  tab.click("Unveil it")
+  unveil_anyway(tab)
   expect text_of(tab, "#score") == "6 of 10 shares right, with 1 photograph and 0 hints."
   expect text_of(tab, ".recipe")
     == "10 plates, 0 columns, 0 tumbling | 6 plates, 3 columns, 1 tumbling"
   expect text_of(tab, "figcaption b") == "Hidden | Yours"
-  expect unveiled_brightness(tab, 0.0, 43.0) < 70 and brightness(tab, 0.0, 43.0) > 200
+  expect brightness(tab, 0.0, 43.0, canvas: "#unveiled") < 70 and brightness(tab, 0.0, 43.0) > 200
 }
 
 test "once it's unveiled, the sun goes anywhere, and the captions say whose sky shows" {
   tab = open_game(10, 0, 0)
   set_sun(tab, 40)
   shoot(tab, 0.0, 62.0)
-  tab.click(unveil_button)
-  tab.click("Unveil it")
+  unveil_anyway(tab)
   set_sun(tab, 20)
-  expect unveiled_brightness(tab, 25.5, 20.0) > 240
+  expect brightness(tab, 25.5, 20.0, canvas: "#unveiled") > 240
   expect text_of(tab, ".captions b") == "The hidden cloud"
 
   tab.click("Half and half")
@@ -64,12 +58,6 @@ test "once it's unveiled, the sun goes anywhere, and the captions say whose sky 
   expect tab.attribute(css("#unveiled"), "class") is some(names) and names.contains("shows-halves")
   tab.click("Test")
   expect text_of(tab, ".captions b") == "Your test cloud"
-}
-
-fn answer(tab: BrowserTab, plates: Int, columns: Int) {
-  mix(tab, plates, columns)
-  tab.click(unveil_button)
-  tab.click("Unveil it")
 }
 
 // The names whose lines start on one half of the dome, and not at the seam.
@@ -81,7 +69,8 @@ fn names_on(tab: BrowserTab, half: Str) -> Text {
 
 test "in half and half, a halo that one cloud lacks is named on the other's half" {
   tab = open_game(0, 6, 4)
-  answer(tab, 1, 5)
+  mix(tab, 1, 5)
+  unveil_anyway(tab)
   shared = ".name:not(.kind-plates) text"
   places = tab.bounding_boxes(css(shared))
   tab.click("Half and half")
@@ -96,7 +85,8 @@ test "in half and half, a halo that one cloud lacks is named on the other's half
 test "in half and half, names change sides both ways, and none covers another" {
   set_time_limit(2m)
   tab = open_game(2, 0, 8)
-  answer(tab, 0, 10)
+  mix(tab, 0, 10)
+  unveil_anyway(tab)
   tab.click("Half and half")
   set_sun(tab, 15)
   expect names_on(tab, "left") == "22° halo | 46° halo | sundog | 120° parhelion | parhelic circle"
@@ -114,8 +104,7 @@ test "the ending lasts through a reload, and a new sky starts afresh" {
   tab.click("Hint")
   set_sun(tab, 30)
   shoot(tab, 0.0, 52.0)
-  tab.click(unveil_button)
-  tab.click("Unveil it")
+  unveil_anyway(tab)
   tab.reload()
   wait(100ms)
   tab.press_in(css(".dome"), "enter")
@@ -129,13 +118,12 @@ test "the ending lasts through a reload, and a new sky starts afresh" {
   tab.click(unveil_button)
   expect tab.is_visible("You haven't taken a photograph. Your test cloud will be your answer.")
   tab.click("Unveil it")
-  expect tab.texts(css(".recipe"))[0] != "10 plates, 0 columns, 0 tumbling"
+  expect hidden_recipe(tab) != "10 plates, 0 columns, 0 tumbling"
 }
 
 test "Enter that's held down on the way into a new sky takes no photograph" {
   tab = open_page()
-  tab.click(unveil_button)
-  tab.click("Unveil it")
+  unveil_anyway(tab)
   tab.focus("Watch a new sky")
   tab.key_down("enter")
   tab.key_repeat("enter")
@@ -176,8 +164,7 @@ test "a tab that's behind doesn't unveil the game that another has gone on to" {
 
 test "a tab that's behind doesn't throw away the game that another has gone on to" {
   tab = open_game(10, 0, 0)
-  tab.click(unveil_button)
-  tab.click("Unveil it")
+  unveil_anyway(tab)
   play_on_elsewhere(tab, is_heard: false)
   tab.click("Watch a new sky")
   expect text_of(tab, "#film") == "5 of 6 left" and tab.count(css("#result")) == 0
@@ -188,9 +175,8 @@ test "each new sky is drawn afresh" {
   tab = open_page()
   var recipes = Set<Text>()
   for _ in 0..6 {
-    tab.click(unveil_button)
-    tab.click("Unveil it")
-    recipes.add(tab.texts(css(".recipe"))[0])
+    unveil_anyway(tab)
+    recipes.add(hidden_recipe(tab))
     tab.click("Watch a new sky")
   }
 
@@ -224,7 +210,8 @@ test "all that the dome and the album say is still so at the ending" {
 
   tab = open_game(8, 0, 2)
   for _ in 0..photos { shoot(tab, 0.0, 44.0) }
-  answer(tab, 10, 0)
+  mix(tab, 10, 0)
+  unveil_anyway(tab)
   expect text_of(tab, ":is(.stage, .album) :is(p, small):not(.notes *)") == words
   expect tab.name_of(css("#sky")) == "The sky."
 }

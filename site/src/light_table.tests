@@ -1,12 +1,10 @@
-import test_tabs { BrowserTab, TestColor, css, open_blank_tab, wait }
+import test_tabs { BrowserTab, TestColor, css, wait }
 import ./playing {
-  aim, gap_between, is_studying, mix, open_page, open_with_three_photographs,
-  open_with_two_photographs, set_sun, study, text_of,
+  aim, gap_between, is_studying, mix, open_page, open_touch_screen, open_with_sundog_and_ring,
+  open_with_three_photographs, set_sun, study, text_of, unveil_anyway, unveil_button,
 }
 
 with test_tabs
-
-const unveil_button = "Give my answer and unveil the sky"
 
 // The color of one of a print's own pixels, whatever size it's shown at.
 fn pixel_of(tab: BrowserTab, id: Str, column: Int, row: Int, side: Int = 128) -> TestColor {
@@ -26,7 +24,7 @@ fn chosen(tab: BrowserTab) -> Text { text_of(tab, "#viewer [aria-pressed=true]")
 
 test "the table has the album's two prints, enlarged and in one place, and costs nothing" {
   set_time_limit(2m)
-  tab = open_with_two_photographs()
+  tab = open_with_sundog_and_ring()
   tab.resize(1440, 900)
   study(tab, 1)
   place = tab.bounding_box(css("#large-print"))
@@ -50,7 +48,7 @@ test "the table has the album's two prints, enlarged and in one place, and costs
 
 test "a photograph is studied under its own sun, once that's traced, and the sun stays put" {
   set_time_limit(2m)
-  tab = open_with_two_photographs()
+  tab = open_with_sundog_and_ring()
   set_sun(tab, 25)
   tab.click("Take photograph")
   tab.reload()
@@ -64,7 +62,7 @@ test "a photograph is studied under its own sun, once that's traced, and the sun
 
 test "its button, Escape, the camera, the sun and looking back each close the table" {
   set_time_limit(2m)
-  tab = open_with_two_photographs()
+  tab = open_with_sundog_and_ring()
   aim(tab, 60.0, 30.0)
   tab.click("Name the halos")
   for way in ["Back to the sky", "escape", "Take photograph", "Hint", "album", "sun"] {
@@ -86,7 +84,7 @@ test "its button, Escape, the camera, the sun and looking back each close the ta
 
 test "Escape in a dialog closes the dialog, and not the table behind it" {
   set_time_limit(2m)
-  tab = open_with_two_photographs()
+  tab = open_with_sundog_and_ring()
   study(tab, 1)
   tab.click("How to play")
   tab.press("escape")
@@ -95,7 +93,7 @@ test "Escape in a dialog closes the dialog, and not the table behind it" {
 
 test "an unveiling or a new game in any tab closes the table, and another tab's other moves don't" {
   set_time_limit(2m)
-  first = open_with_two_photographs()
+  first = open_with_sundog_and_ring()
   second = open_page()
   study(first, 1)
   mix(second, 5, 3)
@@ -129,7 +127,7 @@ const small_prints = ["only-plates", "only-columns", "only-tumbling"]
 
 test "only the plates' small print has the sundog, and only the tumbling one the 22° halo" {
   set_time_limit(2m)
-  tab = open_with_two_photographs()
+  tab = open_with_sundog_and_ring()
   study(tab, 1)
   expect text_of(tab, "#light-table li span") == "10 plates | 10 columns | 10 tumbling"
   expect small_prints.map(id => pixel_of(tab, id, 72, 58).g == 255) == [true, false, false]
@@ -153,7 +151,7 @@ fn burnt(tab: BrowserTab) -> Int {
 
 test "the exposure changes all the table's prints and no others, and starts over for each photograph" {
   set_time_limit(2m)
-  tab = open_with_two_photographs()
+  tab = open_with_sundog_and_ring()
   study(tab, 1)
   album =
     (spots(tab, "hidden-1"), spots(tab, "test-1"), text_of(tab, ".album"), tab.count(css(".lit")))
@@ -191,9 +189,10 @@ test "the exposure changes all the table's prints and no others, and starts over
 }
 
 // The caption and the print now, and after each half second.
-fn blinks(tab: BrowserTab) -> List<(Text, List<TestColor>)> {
+fn blinks(tab: BrowserTab, is_wide: Bool = false) -> List<(Text, List<TestColor>)> {
   List.filled_by(3, _ => {
-    seen = (caption(tab), spots(tab, "large-print"))
+    colors = if is_wide { inside_ring(tab) + outside_ring(tab) } else { spots(tab, "large-print") }
+    seen = (caption(tab), colors)
     wait(500ms)
     seen
   })
@@ -201,7 +200,7 @@ fn blinks(tab: BrowserTab) -> List<(Text, List<TestColor>)> {
 
 test "Blink swaps the print and its caption every half second, until another is chosen" {
   set_time_limit(2m)
-  tab = open_with_two_photographs()
+  tab = open_with_sundog_and_ring()
   hidden = ("The hidden cloud", spots(tab, "hidden-1"))
   test = ("Your test cloud", spots(tab, "test-1"))
   study(tab, 1)
@@ -220,7 +219,7 @@ test "Blink swaps the print and its caption every half second, until another is 
 
 test "with the right mixture, only the caption blinks, at every exposure" {
   set_time_limit(2m)
-  tab = open_with_two_photographs()
+  tab = open_with_sundog_and_ring()
   study(tab, 1)
   tab.click("Blink")
   wait(250ms)
@@ -234,7 +233,7 @@ test "with the right mixture, only the caption blinks, at every exposure" {
 
 test "reduced motion has no Blink, and stops one that's under way" {
   set_time_limit(2m)
-  tab = open_with_two_photographs()
+  tab = open_with_sundog_and_ring()
   study(tab, 1)
   tab.click("Blink")
   tab.set_reduced_motion(true)
@@ -346,15 +345,6 @@ test "the exposure brightens the sky on both sides of the ring, and leaves the g
   }
 }
 
-// The caption and the wide print now, and after each half second.
-fn wide_blinks(tab: BrowserTab) -> List<(Text, List<TestColor>)> {
-  List.filled_by(3, _ => {
-    seen = (caption(tab), inside_ring(tab) + outside_ring(tab))
-    wait(500ms)
-    seen
-  })
-}
-
 test "Wider keeps the blink and the exposure, and is off for the next photograph" {
   set_time_limit(2m)
   tab = open_with_three_photographs()
@@ -369,7 +359,7 @@ test "Wider keeps the blink and the exposure, and is off for the next photograph
   expect small_prints.map(id => spots(tab, id)) == small and caption(tab) == "Your test cloud"
   for stops in -2..=2 {
     expose(tab, stops)
-    [first, second, third] = wide_blinks(tab) else panic("there are three")
+    [first, second, third] = blinks(tab, is_wide: true) else panic("there are three")
     expect first.0 != second.0 and first.1 == second.1 and first == third
   }
 
@@ -388,8 +378,7 @@ test "around a hidden print is the test cloud's sky until the unveiling, and the
   expect arcs(tab) == (true, false) and outside_ring(tab) == test_sky
   expect inside_ring(tab) == spots(tab, "hidden-2") and caption(tab) == two_clouds
 
-  tab.click(unveil_button)
-  tab.click("Unveil it")
+  unveil_anyway(tab)
   wait(100ms)
   study(tab, 2)
   tab.click("Wider")
@@ -429,7 +418,7 @@ const on_one_screen = [
 
 test "on a phone, the print, its choices and a shares slider are in sight together" {
   set_time_limit(2m)
-  tab = open_with_two_photographs()
+  tab = open_with_sundog_and_ring()
   tab.resize(390, 800)
   study(tab, 2)
   expect on_one_screen.all(part => is_in_sight(tab, part, 390, 800))
@@ -446,8 +435,7 @@ test "on a phone, the print, its choices and a shares slider are in sight togeth
   tab.click("Back to the sky")
   expect is_in_sight(tab, "#dome", 390, 800)
   study(tab, 2)
-  tab.click(unveil_button)
-  tab.click("Unveil it")
+  unveil_anyway(tab)
   wait(100ms)
   expect is_in_sight(tab, "#dome", 390, 800)
   study(tab, 2)
@@ -469,13 +457,10 @@ test "on a phone, the shares slider changes a wide print on both sides of its ri
 
 test "phones of other sizes, upright or on their sides, have all that in sight too" {
   set_time_limit(2m)
-  open_with_two_photographs().close()
+  open_with_sundog_and_ring().close()
 
   // A touch screen gets larger buttons.
-  tab = open_blank_tab()
-  tab.add_touch_screen()
-  tab.visit("/")
-  wait(100ms)
+  tab = open_touch_screen(320, 568)
   var spoiled = List<(Int, Int)>()
   for (short, long) in [(320, 568), (360, 640), (375, 667), (390, 844), (430, 932)] {
     for (width, height) in [(short, long), (long, short)] {
@@ -500,7 +485,7 @@ test "phones of other sizes, upright or on their sides, have all that in sight t
 
 test "nothing that's clicked or typed at random breaks the table or its notes" {
   set_time_limit(3m)
-  tab = open_with_two_photographs()
+  tab = open_with_sundog_and_ring()
   study(tab, 1)
   for button in ["More plates", "Fewer columns", "Blink", "Wider"] { tab.click(button) }
   tab.run_random_steps(25)

@@ -3,8 +3,8 @@ import test_tabs { BrowserTab, css, wait }
 import ./cloud { Cloud }
 import ./game { Game }
 import ./playing {
-  aim, gap_between, is_studying, lit_mixtures, mix, open_page, open_with_two_photographs, shoot,
-  study, text_of,
+  aim, gap_between, is_studying, lit_mixtures, mix, open_page, open_with_sundog_and_ring, shoot,
+  study, text_of, unveil_button,
 }
 
 with test_tabs
@@ -20,7 +20,7 @@ fn added(tab: BrowserTab) -> Text {
 
 test "a note is listed, hollows the mixtures that go against it, and can be removed" {
   set_time_limit(2m)
-  tab = open_with_two_photographs()
+  tab = open_with_sundog_and_ring()
   study(tab, 1)
   tab.click("More plates")
   expect notes_of(tab) == ["More than 3 plates"] and added(tab) == " 7 fit your notes too."
@@ -39,7 +39,7 @@ test "a note is listed, hollows the mixtures that go against it, and can be remo
 
 test "a newer note replaces the older, and there's none that no cloud could fit" {
   set_time_limit(2m)
-  tab = open_with_two_photographs()
+  tab = open_with_sundog_and_ring()
   study(tab, 1)
   for button in ["More plates", "Fewer tumbling"] { tab.click(button) }
   expect added(tab) == " 4 fit your notes too."
@@ -61,7 +61,7 @@ test "a newer note replaces the older, and there's none that no cloud could fit"
 
 test "two tabs that write and remove notes at once end up with the same ones" {
   set_time_limit(2m)
-  first = open_with_two_photographs()
+  first = open_with_sundog_and_ring()
   second = open_page()
   for tab in [first, second] { study(tab, 1) }
   first.click("More plates")
@@ -79,7 +79,7 @@ test "two tabs that write and remove notes at once end up with the same ones" {
 
 test "a tab that's behind doesn't change the notes of a game that it hasn't seen" {
   set_time_limit(2m)
-  tab = open_with_two_photographs()
+  tab = open_with_sundog_and_ring()
   study(tab, 1)
   tab.click("More plates")
 
@@ -92,11 +92,9 @@ test "a tab that's behind doesn't change the notes of a game that it hasn't seen
   expect not is_studying(tab)
 }
 
-const unveil_button = "Give my answer and unveil the sky"
-
 test "a hint goes by the notes, and its ring follows them without moving the aim or counting again" {
   set_time_limit(2m)
-  tab = open_with_two_photographs()
+  tab = open_with_sundog_and_ring()
   study(tab, 1)
   tab.click("More plates")
   tab.click("Hint")
@@ -116,7 +114,7 @@ test "a hint goes by the notes, and its ring follows them without moving the aim
 
 test "a hint says when it's the notes that leave only one mixture" {
   set_time_limit(2m)
-  tab = open_with_two_photographs()
+  tab = open_with_sundog_and_ring()
   study(tab, 1)
   tab.click("Fewer tumbling")
   mix(tab, 5, 1)
@@ -129,7 +127,7 @@ test "a hint says when it's the notes that leave only one mixture" {
 
 test "a wrong note leads the hints until no mixture fits it, and then they ignore it" {
   set_time_limit(2m)
-  tab = open_with_two_photographs()
+  tab = open_with_sundog_and_ring()
   study(tab, 1)
   tab.click("Fewer plates")
   expect added(tab) == " 9 fit your notes too."
@@ -159,7 +157,7 @@ fn is_asking(tab: BrowserTab, reason: Str) -> Bool {
 
 test "the ending marks each note, and then they can't change, and a new sky has none" {
   set_time_limit(2m)
-  first = open_with_two_photographs()
+  first = open_with_sundog_and_ring()
   study(first, 1)
   for button in ["More plates", "Fewer columns"] { first.click(button) }
   second = open_page()
@@ -184,7 +182,7 @@ test "the ending marks each note, and then they can't change, and a new sky has 
 
 test "notes are asked about only if the answer goes against one, and the meters have no objection" {
   set_time_limit(2m)
-  tab = open_with_two_photographs()
+  tab = open_with_sundog_and_ring()
   study(tab, 1)
   for button in ["More plates", "Fewer columns"] { tab.click(button) }
   for (plates, columns, reason) in [

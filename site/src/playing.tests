@@ -1,21 +1,28 @@
 // Steps and questions that the page tests share.
 import json
-import test_tabs { BrowserTab, open_blank_tab, TestColor, css, open_tab, wait }
+import test_tabs { BrowserTab, open_blank_tab, TestColor, css, wait }
 import ./dome
 
-pub fn open_page() -> BrowserTab {
-  tab = open_tab("/")
+// With no `save`, the page finds whatever this browser has saved already.
+pub fn open_page(save: Text? = none) -> BrowserTab { load(open_blank_tab(), save) }
+
+pub fn open_touch_screen(width: Int, height: Int, save: Text? = none) -> BrowserTab {
+  tab = open_blank_tab()
+  tab.add_touch_screen()
+  tab.resize(width, height)
+  load(tab, save)
+}
+
+fn load(tab: BrowserTab, save: Text?) -> BrowserTab {
+  if save is not none { tab.store(:local, "game", save) }
+  tab.visit("/")
   wait(100ms)
   tab
 }
 
 // Opens a new game whose hidden cloud has these shares.
 pub fn open_game(plates: Int, columns: Int, tumbling: Int) -> BrowserTab {
-  tab = open_blank_tab()
-  tab.store(:local, "game", saved_game(plates, columns, tumbling))
-  tab.visit("/")
-  wait(100ms)
-  tab
+  open_page(save: saved_game(plates, columns, tumbling))
 }
 
 pub fn saved_game(plates: Int, columns: Int, tumbling: Int) -> Text {
@@ -68,6 +75,24 @@ pub fn shoot(tab: BrowserTab, bearing: F64, height: F64) {
   tab.click("Take photograph")
 }
 
+// If 5/3/2 is hidden, these read five bars and three, and 15 mixtures fit. The scripts in site/test
+// take the same two.
+pub fn take_two_photographs(tab: BrowserTab) {
+  shoot(tab, 16.0, 20.0)
+  shoot(tab, 46.0, 10.0)
+}
+
+pub const unveil_button = "Give my answer and unveil the sky"
+
+// Ends a game whose answer the page asks about. If it shouldn't ask, just click the button.
+pub fn unveil_anyway(tab: BrowserTab) {
+  tab.click(unveil_button)
+  tab.click("Unveil it")
+}
+
+// What the ending says was hidden.
+pub fn hidden_recipe(tab: BrowserTab) -> Text { tab.texts(css(".recipe"))[0] }
+
 pub fn text_of(tab: BrowserTab, selector: Str) -> Text { tab.texts(css(selector)).join(" | ") }
 
 // How many pixels apart the middles of two elements are.
@@ -76,15 +101,16 @@ pub fn gap_between(tab: BrowserTab, one: Str, other: Str) -> F64 {
   (a.x - b.x + (a.width - b.width) / 2.0).hypot(a.y - b.y + (a.height - b.height) / 2.0)
 }
 
-// How green the dome is in some direction, from 0 to 255. Blue sky is under 100.
-pub fn brightness(tab: BrowserTab, bearing: F64, height: F64) -> Int {
+// How green the dome is in some direction, from 0 to 255. Blue sky is under 100. At the ending, the
+// hidden cloud's sky is on the canvas "#unveiled".
+pub fn brightness(tab: BrowserTab, bearing: F64, height: F64, canvas: Str = "#dome") -> Int {
   (x, y) = place_of(tab, bearing, height)
-  tab.color_at(css("#dome"), x, y).g
+  tab.color_at(css(canvas), x, y).g
 }
 
 // Opens a game whose hidden cloud is 5/3/2, with photographs of the sundog and of the top of the
 // ring. Both read six bars, and 20 mixtures fit.
-pub fn open_with_two_photographs() -> BrowserTab {
+pub fn open_with_sundog_and_ring() -> BrowserTab {
   tab = open_game(5, 3, 2)
   shoot(tab, 24.0, 20.0)
   shoot(tab, 0.0, 44.0)

@@ -5,7 +5,10 @@ import ./cloud { Cloud }
 import ./game { Game }
 import ./meter { Glow }
 import ./patch { Patch }
-import ./playing { aim, brightness, open_game, open_page, set_sun, shoot, text_of }
+import ./playing {
+  aim, brightness, hidden_recipe, open_game, open_page, set_sun, shoot, text_of, unveil_anyway,
+  unveil_button,
+}
 
 with test_tabs
 
@@ -84,7 +87,7 @@ test "two tabs that reach for the last exposure get one photograph, and share on
   expect text_of(second, "#aim") == "40° left, 30° up"
 
   playing.mix(first, 1, 7)
-  second.click("Give my answer and unveil the sky")
+  second.click(unveil_button)
   wait(100ms)
   for tab in [first, second] {
     expect text_of(tab, "#score") == "10 of 10 shares right, with 6 photographs and 0 hints."
@@ -97,19 +100,14 @@ test "a saved game that breaks the rules gives way to a new one" {
   expect text_of(tab, ".chart .number") == "1"
 }
 
-// Unveils the sky, and says what was hidden.
-fn give_up(tab: BrowserTab) -> Text {
-  tab.click("Give my answer and unveil the sky")
-  tab.click("Unveil it")
-  tab.texts(css(".recipe"))[0]
-}
-
 test "clearing the browser's storage doesn't bring back a cloud that's been unveiled" {
   tab = open_page()
-  first = give_up(tab)
+  unveil_anyway(tab)
+  first = hidden_recipe(tab)
   tab.store(:local, "game", none)
   wait(100ms)
-  expect give_up(tab) != first
+  unveil_anyway(tab)
+  expect hidden_recipe(tab) != first
 }
 
 // A page test's random numbers are the same on every run, and these don't repeat by chance.
@@ -117,7 +115,8 @@ test "however the save is lost, and however often, the next cloud is drawn afres
   set_time_limit(2m)
   is_heard = each(true, false)
   tab = open_page()
-  var previous = give_up(tab)
+  unveil_anyway(tab)
+  var previous = hidden_recipe(tab)
   losses: List<Text?> = [none, "not JSON", playing.saved_game(9, 9, 9), `{"stet_version":99}`]
   for saved in losses {
     tab.store(:local, "game", saved, is_heard: is_heard)
@@ -125,7 +124,8 @@ test "however the save is lost, and however often, the next cloud is drawn afres
 
     // An open page holds on to its game, unless it hears that the save has been removed.
     if not is_heard or saved is not none { tab.click("Watch a new sky") }
-    hidden = give_up(tab)
+    unveil_anyway(tab)
+    hidden = hidden_recipe(tab)
     expect hidden != previous
     previous = hidden
   }
@@ -160,8 +160,7 @@ test "a game that's ahead of its last save can still be ended, and followed by a
   tab = open_game(10, 0, 0)
   tab.set_storage_full(true)
   shoot(tab, 0.0, 44.0)
-  tab.click("Give my answer and unveil the sky")
-  tab.click("Unveil it")
+  unveil_anyway(tab)
   expect text_of(tab, "#score") == "3 of 10 shares right, with 1 photograph and 0 hints."
   tab.click("Watch a new sky")
   expect text_of(tab, "#film") == "6 of 6 left"
@@ -176,7 +175,7 @@ test "a tab starts afresh when another begins a game, and shows the hidden sky w
   set_time_limit(2m)
   first = open_game(5, 3, 2)
   aim(first, -60.0, 30.0)
-  _ = give_up(first)
+  unveil_anyway(first)
   second = open_page()
   first.click("Test")
   set_sun(first, 65)
@@ -188,7 +187,7 @@ test "a tab starts afresh when another begins a game, and shows the hidden sky w
   second.click("Take photograph")
   wait(100ms)
   expect text_of(first, ".when") == "Sun at 20°" and first.value("Sun height") == "40"
-  second.click("Give my answer and unveil the sky")
+  second.click(unveil_button)
 
   // The new cloud is drawn at random, so its meter may or may not agree.
   if second.is_visible("Unveil it") { second.click("Unveil it") }
@@ -275,7 +274,7 @@ test "the game that follows a lost save starts afresh too" {
   set_time_limit(2m)
   tab = open_game(5, 3, 2)
   set_sun(tab, 25)
-  if each(true, false) { shoot(tab, -60.0, 30.0) } else { _ = give_up(tab) }
+  if each(true, false) { shoot(tab, -60.0, 30.0) } else { unveil_anyway(tab) }
   tab.store(:local, "game", none)
   wait(100ms)
   expect view_of(tab) == first_view

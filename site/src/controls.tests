@@ -1,5 +1,6 @@
 import test_tabs { BrowserTab, css, wait }
-import ./playing { is_studying, open_touch_screen, saved_game, study, text_of }
+import ./playing { is_studying, open_touch_screen, study, text_of }
+import ./saves { Save }
 
 with test_tabs
 
@@ -7,7 +8,9 @@ const triangle = "#mixtures"
 const shares = ".panel [aria-label='Shares']"
 const sun = "[aria-label='Sun height']"
 
-fn open_phone() -> BrowserTab { open_touch_screen(390, 800, save: saved_game(5, 3, 2)) }
+fn open_phone() -> BrowserTab {
+  open_touch_screen(390, 800, save: Save { version: :second, hidden: (5, 3, 2) })
+}
 
 // Scrolls until an element is in the middle of the screen, or as near that as it'll go.
 fn center(tab: BrowserTab, selector: Str) {

@@ -1,5 +1,6 @@
 import ./cloud { Kind }
 import ./note { Way }
+import ./saves { Save, Version }
 import ./sky
 
 const secret = Cloud { plates: 6, columns: 1, tumbling: 3 }
@@ -116,21 +117,12 @@ test "a hint is counted once, and lasts until the next photograph" {
   expect not game.is_hinting()
 }
 
-// A saved game whose photographs are at these suns, bearings and heights. `fields` are added to it.
-fn saved(fields: Str, shots: [(Int, Int, Int)], reading: Int = 3) -> Text {
-  photos = shots.map(((sun, bearing, height)) => {
-    json.fill(
-      `{"sun":?,"patch":{"bearing":?,"height":?},"glow":{"plates":200,"columns":0,"tumbling":0},"reading":?}`,
-      sun,
-      bearing,
-      height,
-      reading,
-    )
-  })
-
-  clouds = `"hidden":{"plates":6,"columns":1,"tumbling":3},"test_cloud":{"plates":1,"columns":0,"tumbling":9}`
-  "\{{fields},{clouds},\"photos\":[{photos.join(",")}]}"
+// A save of the secret cloud, whose photographs have the glow `plates_only`.
+fn save_of(version: Version, shots: List<(Int, Int, Int)>) -> Save {
+  Save { version, hidden: (6, 1, 3), test_cloud: (1, 0, 9), shots, plates_glow: 200, reading: 3 }
 }
+
+fn opened(save: Save) -> Game? { json.try_decode<Game>(save.text()) }
 
 test "a game from the first version goes on as it was, less any repeat of the patch overhead" {
   var game = Game(secret)
@@ -140,16 +132,16 @@ test "a game from the first version goes on as it was, less any repeat of the pa
   game.photograph(25, Patch { bearing: 40, height: 90 }, plates_only)
   game.ask_for_hint()
 
-  expect json.try_decode<Game>(saved(`"hints":[0,2]`, [(20, 0, 90), (25, 40, 90)])) == game
-  repeated = [(20, 0, 90), (20, 40, 90), (25, 40, 90)]
-  expect json.try_decode<Game>(saved(`"hints":[0,3]`, repeated)) == game
+  expect opened(Save { ..save_of(:first, [(20, 0, 90), (25, 40, 90)]), hints: [0, 2] }) == game
+  repeated = Save { ..save_of(:first, [(20, 0, 90), (20, 40, 90), (25, 40, 90)]), hints: [0, 3] }
+  expect opened(repeated) == game
   game.unveil(copy game)
-  expect json.try_decode<Game>(saved(`"hints":[0,3],"is_unveiled":true`, repeated)) == game
+  expect opened(Save { ..repeated, is_unveiled: true }) == game
 }
 
 test "a hint that the first version had used up doesn't come back when a repeat is dropped" {
-  text = saved(`"hints":[2]`, [(20, 0, 90), (20, 40, 90), (25, 40, 20)])
-  game = json.decode<Game>(text)
+  save = Save { ..save_of(:first, [(20, 0, 90), (20, 40, 90), (25, 40, 20)]), hints: [2] }
+  game = json.decode<Game>(save.text())
   expect game.hints == [1] and not game.is_hinting()
 }
 
@@ -178,25 +170,23 @@ test "a game from the first version is what the same moves would make today" (
   }
 
   if is_unveiled { today.unveil(copy today) }
-  fields = `"hints":` + json.encode(hints) + `,"is_unveiled":` + json.encode(is_unveiled)
-  expect json.decode<Game>(saved(fields, shots)) == today
+  expect opened(Save { ..save_of(:first, shots), hints, is_unveiled }) == today
 }
 
 test "a saved game is read only if it keeps the rules" {
-  version = `"stet_version":2`
   seven = List.filled_by(7, shot => (20, 2 * shot, 20))
-  expect json.try_decode<Game>(saved(version, seven[..6])) is not none
-  expect json.try_decode<Game>(saved(version, seven)) is none
-  expect json.try_decode<Game>(saved(version, seven[..6], reading: 4)) is none
-  expect json.try_decode<Game>(saved(version, [(25, 0, 20), (20, 2, 20)])) is none
-  expect json.try_decode<Game>(saved(version, [(20, 0, 90), (20, 40, 90)])) is none
+  expect opened(save_of(:second, seven[..6])) is not none
+  expect opened(save_of(:second, seven)) is none
+  expect opened(Save { ..save_of(:second, seven[..6]), reading: 4 }) is none
+  expect opened(save_of(:second, [(25, 0, 20), (20, 2, 20)])) is none
+  expect opened(save_of(:second, [(20, 0, 90), (20, 40, 90)])) is none
 }
 
 test "a game that was saved before games were counted, or had notes, opens as it was" {
   var game = Game(secret)
   game.mix(Cloud.cut_at(1, 1))
   game.photograph(20, at(24), plates_only)
-  expect json.try_decode<Game>(saved(`"stet_version":2`, [(20, 24, 20)])) == game
+  expect opened(save_of(:second, [(20, 24, 20)])) == game
 }
 
 fn more_plates(than: Int) -> Note { Note { kind: :plates, way: :more, than } }
@@ -225,8 +215,8 @@ test "notes are saved, and are read only if they keep the rules" {
   for note in [more_plates(5), few_plates] { game.add_note(note) }
   expect json.try_decode<Game>(json.encode(game)) == game
 
-  notes = `[{"kind":"plates","way":"more","than":5},{"kind":"plates","way":"fewer","than":8}]`
-  text = saved(`"stet_version":2,"notes":` + notes, [])
+  notes: List<(Text, Text, Int)> = [("plates", "more", 5), ("plates", "fewer", 8)]
+  text = Save { ..save_of(:second, []), notes }.text()
   expect json.try_decode<Game>(text) == game
   expect json.try_decode<Game>(text.replace("fewer", "more")) is none
   expect json.try_decode<Game>(text.replace(`"than":5`, `"than":10`)) is none

@@ -1,20 +1,20 @@
 // Steps and questions that the page tests share.
-import json
 import test_tabs { BrowserTab, open_blank_tab, TestColor, css, wait }
 import ./dome
+import ./saves { Save }
 
 // With no `save`, the page finds whatever this browser has saved already.
-pub fn open_page(save: Text? = none) -> BrowserTab { load(open_blank_tab(), save) }
+pub fn open_page(save: Save? = none) -> BrowserTab { load(open_blank_tab(), save) }
 
-pub fn open_touch_screen(width: Int, height: Int, save: Text? = none) -> BrowserTab {
+pub fn open_touch_screen(width: Int, height: Int, save: Save? = none) -> BrowserTab {
   tab = open_blank_tab()
   tab.add_touch_screen()
   tab.resize(width, height)
   load(tab, save)
 }
 
-fn load(tab: BrowserTab, save: Text?) -> BrowserTab {
-  if save is not none { tab.store(:local, "game", save) }
+fn load(tab: BrowserTab, save: Save?) -> BrowserTab {
+  if save is some(game) { tab.store(:local, "game", game.text()) }
   tab.visit("/")
   wait(100ms)
   tab
@@ -22,12 +22,7 @@ fn load(tab: BrowserTab, save: Text?) -> BrowserTab {
 
 // Opens a new game whose hidden cloud has these shares.
 pub fn open_game(plates: Int, columns: Int, tumbling: Int) -> BrowserTab {
-  open_page(save: saved_game(plates, columns, tumbling))
-}
-
-pub fn saved_game(plates: Int, columns: Int, tumbling: Int) -> Text {
-  hidden = json.fill(`{"plates": ?, "columns": ?, "tumbling": ?}`, plates, columns, tumbling)
-  `{"test_cloud": {"plates": 3, "columns": 3, "tumbling": 4}, "hidden": ` + hidden + `}`
+  open_page(save: Save { version: :second, hidden: (plates, columns, tumbling) })
 }
 
 pub fn set_sun(tab: BrowserTab, height: Int) {

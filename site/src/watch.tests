@@ -1,6 +1,6 @@
 import json
 import random
-import test_tabs { BrowserTab, css, open_blank_tab, open_tab, wait }
+import test_tabs { BrowserTab, css, wait }
 import ./cloud { Cloud }
 import ./game { Game }
 import ./meter { Glow }
@@ -9,6 +9,7 @@ import ./playing {
   aim, brightness, hidden_recipe, open_game, open_page, set_sun, shoot, text_of, unveil_anyway,
   unveil_button,
 }
+import ./saves { Save, Version }
 
 with test_tabs
 
@@ -95,7 +96,7 @@ test "two tabs that reach for the last exposure get one photograph, and share on
 }
 
 test "a saved game that breaks the rules gives way to a new one" {
-  tab = open_game(9, 9, 9)
+  tab = open_page(save: Save { version: each(Version.first, :second), hidden: (9, 9, 9) })
   shoot(tab, 0.0, 42.0)
   expect text_of(tab, ".chart .number") == "1"
 }
@@ -117,7 +118,8 @@ test "however the save is lost, and however often, the next cloud is drawn afres
   tab = open_page()
   unveil_anyway(tab)
   var previous = hidden_recipe(tab)
-  losses: List<Text?> = [none, "not JSON", playing.saved_game(9, 9, 9), `{"stet_version":99}`]
+  broken = Version.all.map(version => Save { version, hidden: (9, 9, 9) }.text())
+  losses: List<Text?> = [none, "not JSON", broken[0], `{"stet_version":99}`, broken[1]]
   for saved in losses {
     tab.store(:local, "game", saved, is_heard: is_heard)
     wait(100ms)
@@ -131,19 +133,20 @@ test "however the save is lost, and however often, the next cloud is drawn afres
   }
 }
 
-test "a game that the first version saved goes on, and gets back an exposure that was a repeat" {
-  shots = [0, 40].map(bearing => {
-    json.fill(
-      `{"sun":30,"patch":{"bearing":?,"height":90},"glow":{"plates":0,"columns":0,"tumbling":0},"reading":0}`,
-      bearing,
-    )
-  })
-
-  clouds = `"hidden":{"plates":1,"columns":7,"tumbling":2},"test_cloud":{"plates":9,"columns":1,"tumbling":0}`
-  tab = open_blank_tab()
-  tab.store(:local, "game", "\{{clouds},\"photos\":[{shots.join(",")}]}")
-  tab.visit("/")
+test "a new game that either version saved can be played to its end, across a reload" {
+  set_time_limit(2m)
+  tab = open_page(save: Save { version: each(Version.first, :second), hidden: (10, 0, 0) })
+  shoot(tab, 0.0, 44.0)
+  tab.reload()
   wait(100ms)
+  unveil_anyway(tab)
+  expect hidden_recipe(tab) == "10 plates, 0 columns, 0 tumbling"
+  expect text_of(tab, "#score") == "3 of 10 shares right, with 1 photograph and 0 hints."
+}
+
+test "a game that the first version saved goes on, and gets back an exposure that was a repeat" {
+  shots: List<(Int, Int, Int)> = [(30, 0, 90), (30, 40, 90)]
+  tab = open_page(save: Save { version: :first, hidden: (1, 7, 2), test_cloud: (9, 1, 0), shots })
   expect text_of(tab, "#film") == "5 of 6 left" and text_of(tab, ".when") == "Sun at 30°"
   expect text_of(tab, ".kinds b") == "9 | 1 | 0"
 }

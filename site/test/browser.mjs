@@ -19,6 +19,14 @@ const types = {
 
 const keyCodes = { ArrowLeft: 37, ArrowUp: 38, ArrowRight: 39, ArrowDown: 40 }
 
+export const unveilButton = "Give my answer and unveil the sky"
+
+// The buttons that end a game whose answer the page asks about.
+export const unveilAnyway = [unveilButton, "Unveil it"]
+
+// Takes one step in all the tabs at once, and returns what each of them gave.
+export const inEach = (tabs, step) => Promise.all(tabs.map(step))
+
 // Runs `play`, which is given a function that opens a game, and then stops all that was started.
 export async function withBrowser(play, extraFlags = []) {
   const server = createServer(serveSite).listen(0, "127.0.0.1")
@@ -132,13 +140,16 @@ class Tab {
     await this.send("Emulation.setDeviceMetricsOverride", device)
   }
 
-  async click(label) {
-    await this.run(label => {
-      const controls = [...document.querySelectorAll("button:enabled, label")]
-      controls.find(control => [control.textContent.trim(), control.ariaLabel].includes(label)).click()
-    }, label)
+  // Clicks each of these in turn.
+  async click(...labels) {
+    for (const label of labels) {
+      await this.run(label => {
+        const controls = [...document.querySelectorAll("button:enabled, label")]
+        controls.find(control => [control.textContent.trim(), control.ariaLabel].includes(label)).click()
+      }, label)
 
-    await this.settle()
+      await this.settle()
+    }
   }
 
   // Clicks an element's middle with the mouse, so that whatever is around it hears the pointer too.
@@ -226,7 +237,8 @@ class Tab {
     })
   }
 
-  // Takes the two photographs whose meters read 5 and 3 bars, if 5/3/2 is hidden.
+  // Takes the two photographs whose meters read 5 and 3 bars, if 5/3/2 is hidden. The page tests
+  // take the same two.
   async takeTwoPhotographs() {
     for (const [bearing, height] of [[16, 20], [46, 10]]) {
       await this.aim(bearing, height)

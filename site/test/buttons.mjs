@@ -4,7 +4,7 @@
 // One game for each way of pressing goes through every button that the page has. After each press,
 // they all have to agree with a game whose buttons get a bare click event, and no other input.
 import assert from "node:assert/strict"
-import { withBrowser, withheld } from "./browser.mjs"
+import { inEach, unveilAnyway, unveilButton, withBrowser, withheld } from "./browser.mjs"
 
 const route = [
   "Try again",
@@ -22,10 +22,9 @@ const route = [
   "Test",
   "Hidden",
   "Back to the sky",
-  "Give my answer and unveil the sky",
+  unveilButton,
   "Keep looking",
-  "Give my answer and unveil the sky",
-  "Unveil it",
+  ...unveilAnyway,
   "Half and half",
   "Test",
   "Hidden",
@@ -56,20 +55,19 @@ function words() {
 
 await withBrowser(async open => {
   const tabs = await Promise.all(Object.keys(ways).map(() => open([10, 0, 0])))
-  const inEach = step => Promise.all(tabs.map(step))
 
   withheld.add(".wasm")
-  await inEach(tab => tab.send("Page.reload"))
-  await inEach(tab => tab.until(() => !!document.querySelector(".progress button")))
+  await inEach(tabs, tab => tab.send("Page.reload"))
+  await inEach(tabs, tab => tab.until(() => !!document.querySelector(".progress button")))
   withheld.clear()
 
   for (const name of route) {
-    const [names] = await inEach(tab => tab.run(focusOn, name))
+    const [names] = await inEach(tabs, tab => tab.run(focusOn, name))
     assert.deepEqual(names.filter(other => !route.includes(other)), [], "a button is never pressed")
 
-    await inEach((tab, at) => Object.values(ways)[at](tab))
-    await inEach(tab => tab.settle())
-    const pages = await inEach(tab => tab.run(words))
+    await inEach(tabs, (tab, at) => Object.values(ways)[at](tab))
+    await inEach(tabs, tab => tab.settle())
+    const pages = await inEach(tabs, tab => tab.run(words))
     Object.keys(ways).forEach((way, at) => {
       assert.equal(pages[at], pages[0], `${way} on "${name}" does something else`)
     })

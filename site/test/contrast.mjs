@@ -1,7 +1,7 @@
 #!/usr/bin/env node
 // In a high-contrast theme, dark or light, the player can still see all that they judge by.
 import assert from "node:assert/strict"
-import { withBrowser } from "./browser.mjs"
+import { inEach, unveilAnyway, withBrowser } from "./browser.mjs"
 
 const themes = ["dark", "light"]
 
@@ -47,14 +47,13 @@ function numberMarks() {
 // Each mark stands out about as well as in the page's own colors, or else well enough to be read.
 // The sky and the prints don't change at all.
 async function faultsOf(tabs, pictures) {
-  const inEach = step => Promise.all(tabs.map(step))
-  const [names] = await inEach(tab => tab.run(numberMarks))
+  const [names] = await inEach(tabs, tab => tab.run(numberMarks))
   const faults = []
 
   // The chart is left to its marks, since a thin line is smoothed differently when its bounds change.
-  const putBack = await inEach(tab => tab.addStyle(".chart { display: none !important }"))
+  const putBack = await inEach(tabs, tab => tab.addStyle(".chart { display: none !important }"))
   for (const picture of pictures) {
-    const [usual, ...forced] = await inEach(tab => tab.screenshot(picture))
+    const [usual, ...forced] = await inEach(tabs, tab => tab.screenshot(picture))
     themes.forEach((theme, at) => {
       const changed = forced[at].differences(usual, (x, y) => Math.hypot(x, y) < 0.8)
       if (changed > 0) faults.push(`${picture} is recolored in the ${theme} theme`)
@@ -63,7 +62,7 @@ async function faultsOf(tabs, pictures) {
 
   await Promise.all(putBack.map(undo => undo()))
   for (const [number, name] of names.entries()) {
-    const [usual, ...forced] = await inEach(tab => contrastOf(tab, `[data-mark="${number}"]`))
+    const [usual, ...forced] = await inEach(tabs, tab => contrastOf(tab, `[data-mark="${number}"]`))
     themes.forEach((theme, at) => {
       if (forced[at] < Math.min(0.8 * usual, 4.5)) faults.push(`${name} is faint in the ${theme} theme`)
     })
@@ -101,10 +100,10 @@ await withBrowser(async open => {
   for (const [buttons, pictures] of [
     [["Hint"], ["#sky", "#hidden-1", "#test-1"]],
     [["Study", "Wider", "More"], ["#large-print", "#only-plates"]],
-    [["Give my answer and unveil the sky", "Unveil it", "Half and half"], ["#sky"]],
+    [[...unveilAnyway, "Half and half"], ["#sky"]],
   ]) {
-    for (const button of buttons) await Promise.all(tabs.map(tab => tab.click(button)))
-    await Promise.all(tabs.map(tab => tab.finishAnimations()))
+    await inEach(tabs, tab => tab.click(...buttons))
+    await inEach(tabs, tab => tab.finishAnimations())
     faults.push(...await faultsOf(tabs, pictures))
   }
 

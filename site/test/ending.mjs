@@ -4,7 +4,7 @@
 // The style sheet decides which sky shows where, so this compares pictures of the screen. A cloud's
 // true sky is taken from a game in which it's both the hidden cloud and the test cloud.
 import assert from "node:assert/strict"
-import { withBrowser } from "./browser.mjs"
+import { inEach, unveilButton, withBrowser } from "./browser.mjs"
 
 const hidden = [10, 0, 0], test = [0, 6, 4]
 
@@ -30,7 +30,6 @@ function captions() {
 await withBrowser(async open => {
   const tabs = await Promise.all([open(hidden, test), open(hidden, hidden), open(test, test)])
   const [game, allHidden, allTest] = tabs
-  const inEach = step => Promise.all(tabs.map(step))
 
   async function skyOf(tab) {
     await tab.finishAnimations()
@@ -42,7 +41,7 @@ await withBrowser(async open => {
     const said = await game.run(captions)
     assert.deepEqual(said, { left, right })
 
-    const [shown, hiddenSky, testSky] = await inEach(skyOf)
+    const [shown, hiddenSky, testSky] = await inEach(tabs, skyOf)
     const skies = { "The hidden cloud": hiddenSky, "Your test cloud": testSky }
     for (const [side, isOnSide] of Object.entries(sides)) {
       assert(hiddenSky.differences(testSky, isOnSide) > 1000, "the two skies should differ")
@@ -57,20 +56,15 @@ await withBrowser(async open => {
     await check("Hidden", "The hidden cloud", "The hidden cloud", when)
   }
 
-  await inEach(async tab => {
+  await inEach(tabs, async tab => {
     await tab.setReducedMotion(false)
     await tab.click("Name the halos")
     await tab.click("Take photograph")
-    await tab.click("Give my answer and unveil the sky")
+    await tab.click(unveilButton)
   })
 
   // Only the wrong answer is asked about. Its unveiling is then held halfway.
-  await game.run(() => {
-    const sheet = new CSSStyleSheet()
-    sheet.replaceSync("#unveiled { animation-play-state: paused !important }")
-    document.adoptedStyleSheets.push(sheet)
-  })
-
+  await game.addStyle("#unveiled { animation-play-state: paused !important }")
   await game.click("Unveil it")
   await game.until(() => !!document.querySelector("#unveiled"))
   await game.run(() => { document.querySelector("#unveiled").getAnimations()[0].currentTime = 1500 })
@@ -79,10 +73,10 @@ await withBrowser(async open => {
   await game.run(() => document.querySelector("#unveiled").getAnimations().forEach(it => it.finish()))
   await checkEachButton("after the unveiling")
 
-  await inEach(tab => tab.slide("Sun height", 35))
-  await inEach(tab => tab.setReducedMotion(true))
+  await inEach(tabs, tab => tab.slide("Sun height", 35))
+  await inEach(tabs, tab => tab.setReducedMotion(true))
   await checkEachButton("under a higher sun, with reduced motion")
 
-  await inEach(tab => tab.resize(390, 800))
+  await inEach(tabs, tab => tab.resize(390, 800))
   await checkEachButton("on a phone")
 })

@@ -37,7 +37,7 @@ await withBrowser(async open => {
 
   // A mixture that goes against a note is a ring with nothing in it.
   const noted = await open(hidden)
-  for (const button of ["Take photograph", "Study", "More"]) await noted.click(button)
+  await noted.click("Take photograph", "Study", "More")
   const solid = await noted.screenshot(".dot:not(.hollow)"), hollow = await noted.screenshot(".hollow")
   assert(solid.brightness() > 2 * hollow.brightness(), "a hollow dot should be dark in its middle")
   const stroke = await noted.run(() => getComputedStyle(document.querySelector(".hollow")).stroke)
@@ -45,7 +45,7 @@ await withBrowser(async open => {
 
   // A mirror image's outline is empty, dashed where a photograph's is solid, and unlike the hint's.
   const early = await open(hidden)
-  for (const button of ["Take photograph", "Hint"]) await early.click(button)
+  await early.click("Take photograph", "Hint")
   const styleOf = ring => early.run(ring => {
     const style = getComputedStyle(document.querySelector(`.chart .${ring}`))
     const [width, isDashed] = [parseFloat(style.strokeWidth), style.strokeDasharray !== "none"]

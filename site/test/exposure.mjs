@@ -4,7 +4,7 @@
 // The mixture is right, so any difference is the style sheets' doing. Each animation is held at
 // several moments, under every button that chooses a sky.
 import assert from "node:assert/strict"
-import { withBrowser } from "./browser.mjs"
+import { unveilButton, withBrowser } from "./browser.mjs"
 
 const cloud = [3, 5, 2]
 
@@ -31,7 +31,7 @@ await withBrowser(async open => {
   }
 
   await tab.click("Take photograph")
-  await tab.click("Give my answer and unveil the sky")
+  await tab.click(unveilButton)
   const choices = await tab.run(() => {
     return [...document.querySelectorAll(".segmented button")].map(button => button.textContent)
   })

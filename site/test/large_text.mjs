@@ -1,7 +1,7 @@
 #!/usr/bin/env node
 // With the browser's text at 150%, the page fits the window's width, and its words are still large.
 import assert from "node:assert/strict"
-import { withBrowser } from "./browser.mjs"
+import { unveilAnyway, withBrowser } from "./browser.mjs"
 
 const route = [
   "How to play",
@@ -12,8 +12,7 @@ const route = [
   "More plates",
   "Fewer tumbling",
   "Back to the sky",
-  "Give my answer and unveil the sky",
-  "Unveil it",
+  ...unveilAnyway,
   "Half and half",
   "Study photograph 2",
 ]

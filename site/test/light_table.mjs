@@ -1,7 +1,7 @@
 #!/usr/bin/env node
 // The light table shows the album's own prints, and treats the two clouds alike to the last pixel.
 import assert from "node:assert/strict"
-import { withBrowser } from "./browser.mjs"
+import { unveilButton, withBrowser } from "./browser.mjs"
 
 const hidden = [5, 3, 2]
 
@@ -42,7 +42,7 @@ await withBrowser(async open => {
   }
 
   // Coming back from the table doesn't play the unveiling again.
-  await tab.click("Give my answer and unveil the sky")
+  await tab.click(unveilButton)
   await tab.goToMoment(1)
   const sky = await tab.screenshot("#sky")
   await tab.click("Study")

@@ -3,7 +3,7 @@
 //
 // This tries every height of the sun, with each kind in one cloud, the other or both.
 import assert from "node:assert/strict"
-import { withBrowser } from "./browser.mjs"
+import { unveilAnyway, withBrowser } from "./browser.mjs"
 
 const kinds = ["plates", "columns", "tumbling"]
 const clouds = [[10, 0, 0], [0, 10, 0], [0, 0, 10], [5, 5, 0], [5, 0, 5], [0, 5, 5], [3, 3, 4]]
@@ -66,7 +66,7 @@ await withBrowser(async open => {
     const tab = await open([3, 3, 4])
     await tab.resize(width, 800)
     await tab.setReducedMotion(true)
-    for (const button of ["Give my answer and unveil the sky", "Unveil it"]) await tab.click(button)
+    await tab.click(...unveilAnyway)
 
     for (let sun = 5; sun <= 65; sun += 5) {
       const namesIn = async ending => {

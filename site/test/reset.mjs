@@ -3,7 +3,7 @@
 //
 // This crashes Chromium's GPU process, which takes the canvases of every tab with it.
 import assert from "node:assert/strict"
-import { withBrowser } from "./browser.mjs"
+import { inEach, unveilAnyway, withBrowser } from "./browser.mjs"
 
 // Reading a canvas's pixels in place would move it off the GPU.
 function pictures() {
@@ -17,26 +17,26 @@ function listen() {
   document.addEventListener("animationstart", () => replays++)
 }
 
-// `tabs` has a name for each tab.
-async function checkReset(tabs) {
-  const inEach = step => Promise.all(Object.values(tabs).map(step))
+// `named` has a name for each tab.
+async function checkReset(named) {
+  const tabs = Object.values(named)
   const words = () => document.body.innerText + localStorage.game
-  await inEach(tab => tab.finishAnimations())
-  const [before, said] = [await inEach(tab => tab.run(pictures)), await inEach(tab => tab.run(words))]
-  await inEach(tab => tab.run(listen))
-  await Object.values(tabs)[0].send("Browser.crashGpuProcess")
-  await inEach(tab => tab.until(() => awaited.size === 0))
-  await inEach(tab => tab.frames())
+  await inEach(tabs, tab => tab.finishAnimations())
+  const [before, said] = [await inEach(tabs, tab => tab.run(pictures)), await inEach(tabs, tab => tab.run(words))]
+  await inEach(tabs, tab => tab.run(listen))
+  await tabs[0].send("Browser.crashGpuProcess")
+  await inEach(tabs, tab => tab.until(() => awaited.size === 0))
+  await inEach(tabs, tab => tab.frames())
 
-  const after = await inEach(tab => tab.run(pictures))
-  const changed = Object.keys(tabs).flatMap((name, at) => {
+  const after = await inEach(tabs, tab => tab.run(pictures))
+  const changed = Object.keys(named).flatMap((name, at) => {
     const now = new Map(after[at])
     return before[at].filter(([id, png]) => now.get(id) !== png).map(([id]) => `#${id} ${name}`)
   })
 
   assert.deepEqual(changed, [])
-  assert.deepEqual(await inEach(tab => tab.run(words)), said)
-  assert.equal(Math.max(...await inEach(tab => tab.run(() => replays))), 0, "an animation played again")
+  assert.deepEqual(await inEach(tabs, tab => tab.run(words)), said)
+  assert.equal(Math.max(...await inEach(tabs, tab => tab.run(() => replays))), 0, "an animation played again")
 }
 
 await withBrowser(async open => {
@@ -45,11 +45,11 @@ await withBrowser(async open => {
   await tab.takeTwoPhotographs()
   await checkReset({ "in the game": tab })
 
-  for (const button of ["Study photograph 1", "Test", "Wider"]) await tab.click(button)
+  await tab.click("Study photograph 1", "Test", "Wider")
   await tab.slide("Exposure", -1)
   await checkReset({ "at the light table": tab })
 
-  for (const button of ["Give my answer and unveil the sky", "Unveil it", "Half and half"]) await tab.click(button)
+  await tab.click(...unveilAnyway, "Half and half")
   await checkReset({ "at the ending": tab })
 
   // A picture may be out of sight, or left over from before the sun was moved.
@@ -57,12 +57,12 @@ await withBrowser(async open => {
   for (const [name, buttons] of Object.entries({
     "in the game": [],
     "under a wide print": ["Study", "Wider"],
-    "at the ending": ["Give my answer and unveil the sky", "Unveil it"],
-    "under the ending's table": ["Give my answer and unveil the sky", "Unveil it", "Test", "Study"],
+    "at the ending": unveilAnyway,
+    "under the ending's table": [...unveilAnyway, "Test", "Study"],
   })) {
     const tab = tabs[name] = await open([1, 7, 2])
     await tab.takeTwoPhotographs()
-    for (const button of buttons) await tab.click(button)
+    await tab.click(...buttons)
     await tab.run(() => { Worker.prototype.postMessage = () => {} })
   }
 

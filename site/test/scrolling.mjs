@@ -4,7 +4,7 @@
 // The places come from the page itself, so a control that's added later is tried too.
 import assert from "node:assert/strict"
 import { setTimeout as sleep } from "node:timers/promises"
-import { withBrowser } from "./browser.mjs"
+import { unveilButton, withBrowser } from "./browser.mjs"
 
 // Where each swipe goes, from where it lands. None starts sideways, though one has a wobble that's
 // too small to be a start.
@@ -109,14 +109,14 @@ await withBrowser(async open => {
 
     // This leaves room to scroll either way from anywhere.
     await tab.addStyle("body { padding-block: 50vh }")
-    for (const button of ["Take photograph", ...buttons]) await tab.click(button)
+    await tab.click("Take photograph", ...buttons)
     return tab
   }
 
   const screens = {
     "in the game": [],
     "at the light table": ["Study"],
-    "at the ending": ["Give my answer and unveil the sky"],
+    "at the ending": [unveilButton],
   }
 
   const sweeps = Object.entries(screens).map(async ([screen, buttons]) => {

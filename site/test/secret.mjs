@@ -6,7 +6,7 @@
 // isn't in a photograph. Another game is played against two clouds, with notes that are right for
 // one and wrong for the other.
 import assert from "node:assert/strict"
-import { withBrowser } from "./browser.mjs"
+import { inEach, unveilButton, withBrowser } from "./browser.mjs"
 
 const clouds = [[0, 5, 5], [5, 0, 5], [5, 5, 0]]
 
@@ -29,13 +29,12 @@ function markup() {
 // Opens a game against each cloud, and returns the moves, which are made in them all and compared.
 async function playAgainst(open, clouds) {
   const tabs = await Promise.all(clouds.map(cloud => open(cloud)))
-  const inEach = step => Promise.all(tabs.map(step))
   const photos = []
   let sun = 20
 
   async function move(name, step) {
-    await inEach(step)
-    const [page, ...otherPages] = await inEach(tab => tab.run(markup))
+    await inEach(tabs, step)
+    const [page, ...otherPages] = await inEach(tabs, tab => tab.run(markup))
     for (const other of otherPages) {
       page.forEach((part, at) => assert.equal(other[at], part, `the markup differs after ${name}`))
     }
@@ -48,7 +47,7 @@ async function playAgainst(open, clouds) {
       "large-print": caption?.startsWith("The hidden cloud inside the ring") ? [ring] : [],
     }
 
-    const [pictures, ...otherPictures] = await inEach(tab => tab.canvases())
+    const [pictures, ...otherPictures] = await inEach(tabs, tab => tab.canvases())
     for (const others of otherPictures) {
       for (const [id, picture] of pictures) {
         const other = others.get(id)
@@ -74,25 +73,25 @@ async function playAgainst(open, clouds) {
   }
 
   async function photograph([bearing, height]) {
-    await inEach(tab => tab.aim(bearing, height))
+    await inEach(tabs, tab => tab.aim(bearing, height))
     photos.push({ sun, ...await tabs[0].viewfinder() })
     await move(`photograph ${photos.length}`, tab => tab.click("Take photograph"))
   }
 
   const click = label => move(`clicking "${label}"`, tab => tab.click(label))
   const mix = cloud => move(`mixing ${cloud}`, tab => tab.mix(cloud))
-  return { tabs, inEach, move, moveSun, photograph, click, mix }
+  return { tabs, move, moveSun, photograph, click, mix }
 }
 
 await withBrowser(async open => {
-  const { tabs, inEach, move, moveSun, photograph, click, mix } = await playAgainst(open, clouds)
+  const { tabs, move, moveSun, photograph, click, mix } = await playAgainst(open, clouds)
 
   await move("opening", () => {})
   await click("Hint")
 
   // One of the three games now has the right answer, and mustn't say so.
   await mix(clouds[0])
-  await click("Give my answer and unveil the sky")
+  await click(unveilButton)
   await click("Keep looking")
 
   for (const patch of lowPatches) await photograph(patch)
@@ -113,13 +112,13 @@ await withBrowser(async open => {
 
   // The pages are told apart once there's something to tell.
   await mix(clouds[2])
-  await inEach(tab => tab.click("Give my answer and unveil the sky"))
-  const endings = await inEach(tab => tab.run(markup))
+  await inEach(tabs, tab => tab.click(unveilButton))
+  const endings = await inEach(tabs, tab => tab.run(markup))
   assert.equal(new Set(endings.map(parts => parts.join(""))).size, 3, "the endings should differ")
 })
 
 await withBrowser(async open => {
-  const { inEach, move, photograph, click, mix } = await playAgainst(open, [[5, 3, 2], [2, 2, 6]])
+  const { tabs, move, photograph, click, mix } = await playAgainst(open, [[5, 3, 2], [2, 2, 6]])
 
   for (const patch of [[24, 20], [0, 44]]) await photograph(patch)
   await click("Study photograph 1")
@@ -136,8 +135,8 @@ await withBrowser(async open => {
 
   // This is the right answer in the second game, and goes against the note in both.
   await mix([2, 2, 6])
-  await click("Give my answer and unveil the sky")
-  await inEach(tab => tab.click("Unveil it"))
-  const marks = await inEach(tab => tab.run(() => document.querySelector("#marked-notes b").textContent))
+  await click(unveilButton)
+  await inEach(tabs, tab => tab.click("Unveil it"))
+  const marks = await inEach(tabs, tab => tab.run(() => document.querySelector("#marked-notes b").textContent))
   assert.deepEqual(marks, ["right", "wrong"])
 })

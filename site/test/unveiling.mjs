@@ -3,7 +3,7 @@
 //
 // A right answer shows the rim and nothing else. A wrong one shows where the opening's edge is.
 import assert from "node:assert/strict"
-import { withBrowser } from "./browser.mjs"
+import { unveilAnyway, unveilButton, withBrowser } from "./browser.mjs"
 
 const hidden = [5, 3, 2], wrongAnswer = [0, 10, 0]
 
@@ -38,8 +38,7 @@ await withBrowser(async open => {
     await tab.click("Name the halos")
     await tab.mix(answer)
     await tab.click("Take photograph")
-    await tab.click("Give my answer and unveil the sky")
-    if (answer !== hidden) await tab.click("Unveil it")
+    await (answer === hidden ? tab.click(unveilButton) : tab.click(...unveilAnyway))
     await tab.until(() => !!document.querySelector("#unveiled"))
     return tab
   }

@@ -114,6 +114,20 @@ test "a tap sets a slider, and so does a drag that starts sideways" {
   expect text_of(tab, ".kinds b") == "7 | 2 | 1" and tab.value("Plates") == "7"
 }
 
+test "a finger that slides sideways across the sky doesn't aim, but a tap does" {
+  tab = open_phone()
+  (x, y) = playing.place_of(tab, -60.0, 30.0)
+  tab.finger_down(css("#dome"), x, y)
+  tab.finger_move(css("#dome"), x + 120.0, y)
+  tab.finger_up()
+  expect text_of(tab, "#aim") == "24° right, 20° up"
+
+  wait(1s)
+  tab.finger_down(css("#dome"), x, y)
+  tab.finger_up()
+  expect text_of(tab, "#aim") == "60° left, 30° up"
+}
+
 test "a tap may wobble, but a swipe that's too short to scroll isn't a tap" {
   tab = open_phone()
   center(tab, shares)

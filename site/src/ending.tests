@@ -121,6 +121,43 @@ test "the ending lasts through a reload, and a new sky starts afresh" {
   expect hidden_recipe(tab) != "10 plates, 0 columns, 0 tumbling"
 }
 
+// The sun's height, the sky that's chosen, and the numbers on the dome's borders.
+fn outlook(tab: BrowserTab) -> List<Text> {
+  [tab.value("Sun height"), text_of(tab, "[aria-pressed=true]"), text_of(tab, ".chart .number")]
+}
+
+test "at the ending, looking back keeps the sky that's chosen, and a reload keeps neither" {
+  set_time_limit(2m)
+  tab = open_game(5, 3, 2)
+  shoot(tab, 16.0, 20.0)
+  set_sun(tab, 40)
+  shoot(tab, 0.0, 62.0)
+  tab.click(unveil_button)
+  expect text_of(tab, "#result h2") == "A fair reading"
+  expect text_of(tab, "#score") == "8 of 10 shares right, with 2 photographs and 0 hints."
+
+  tab.click("Half and half")
+  set_sun(tab, 65)
+  tab.click(css("#hidden-1"))
+  expect outlook(tab) == ["20", "Half and half", "1"]
+  tab.reload()
+  wait(100ms)
+  expect outlook(tab) == ["40", "Hidden", "2"]
+}
+
+test "names that are turned off stay off through the ending and a new sky, until a reload" {
+  set_time_limit(2m)
+  tab = open_game(5, 3, 2)
+  tab.click("Name the halos")
+  unveil_anyway(tab)
+  expect not tab.is_checked("Name the halos") and tab.count(css(".name")) == 0
+  tab.click("Watch a new sky")
+  expect not tab.is_checked("Name the halos") and tab.count(css(".name")) == 0
+  tab.reload()
+  wait(100ms)
+  expect tab.is_checked("Name the halos") and tab.count(css(".name")) == 8
+}
+
 test "Enter that's held down on the way into a new sky takes no photograph" {
   tab = open_page()
   unveil_anyway(tab)

@@ -1,7 +1,8 @@
 import test_tabs { BrowserTab, TestColor, css, wait }
 import ./playing {
-  aim, gap_between, is_studying, mix, open_page, open_touch_screen, open_with_sundog_and_ring,
-  open_with_three_photographs, set_sun, study, text_of, unveil_anyway, unveil_button,
+  aim, gap_between, is_studying, mix, open_game, open_page, open_touch_screen,
+  open_with_sundog_and_ring, open_with_three_photographs, set_sun, study, take_two_photographs,
+  text_of, unveil_anyway, unveil_button,
 }
 
 with test_tabs
@@ -386,6 +387,19 @@ test "around a hidden print is the test cloud's sky until the unveiling, and the
   expect caption(tab) == "The hidden cloud"
   tab.click(css("#viewer button", text: "Test"))
   expect arcs(tab) == (true, false) and outside_ring(tab) == test_sky
+}
+
+test "a question about unveiling that's declined leaves the table as it was" {
+  set_time_limit(2m)
+  tab = open_game(5, 3, 2)
+  take_two_photographs(tab)
+  study_wide(tab, 1, "Test")
+  expose(tab, -1)
+  tab.click(unveil_button)
+  expect tab.is_visible("The meters disagree in 1 photograph. Your test cloud will be your answer.")
+  tab.click("Keep looking")
+  expect is_studying(tab) and chosen(tab) == "Test" and tab.count(css("#ring")) == 1
+  expect text_of(tab, "#stops") == "−1 stop" and text_of(tab, "#film") == "4 of 6 left"
 }
 
 test "Wider is one tab's own, and a reload forgets it" {

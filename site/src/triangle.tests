@@ -1,5 +1,8 @@
-import test_tabs { css }
-import ./playing { gap_between, lit_mixtures, open_game, set_sun, shoot, text_of }
+import test_tabs { css, wait }
+import ./playing {
+  aim, gap_between, lit_mixtures, mix, open_game, set_sun, shoot, take_two_photographs, text_of,
+  unveil_anyway,
+}
 
 with test_tabs
 
@@ -59,4 +62,27 @@ test "a hint never points to a photograph that can't be taken" {
   tab.click("Hint")
   expect tab.count(css(".chart .hint")) == 0
   expect text_of(tab, "#advice").ends_with("Let your eyes choose.")
+}
+
+test "a hint outlasts aiming elsewhere and a reload, and is counted once" {
+  set_time_limit(2m)
+  tab = open_game(5, 3, 2)
+  take_two_photographs(tab)
+  tab.click("Hint")
+  expect text_of(tab, "#aim") == "18° right, 32° up"
+  aim(tab, 16.0, 20.0)
+  expect text_of(tab, "#advice") == "You have this one. Aim somewhere else, or let the sun climb."
+  expect tab.count(css(".chart .hint")) == 1 and lit_mixtures(tab).size == 15
+
+  tab.reload()
+  wait(100ms)
+  expect text_of(tab, "#aim") == "24° right, 20° up" and tab.count(css(".chart .hint")) == 1
+  expect text_of(tab, "#advice")
+    == "The 15 leading mixtures are lit in the triangle. They differ most in the green ring."
+  tab.click("Hint")
+  expect text_of(tab, "#aim") == "18° right, 32° up"
+  mix(tab, 4, 4)
+  unveil_anyway(tab)
+  expect text_of(tab, "#result h2") == "So very close"
+  expect text_of(tab, "#score") == "9 of 10 shares right, with 2 photographs and 1 hint."
 }

@@ -261,16 +261,38 @@ test "whatever another tab does, and however much is missed, only a new game mov
   expect kinds.size == 7
 }
 
-test "a tab that's behind doesn't take the old game's sun into a new game's first photograph" {
-  set_time_limit(2m)
+// Opens a tab whose sun is at 25°, and which has missed the start of a new game.
+fn open_behind() -> BrowserTab {
   tab = open_game(5, 3, 2)
   set_sun(tab, 25)
   var other = Game(same_cloud)
   for move in [Move.unveil, :new_sky] { play(edit other, move) }
   tab.store(:local, "game", json.encode(other), is_heard: false)
+  tab
+}
+
+test "a tab that's behind doesn't take the old game's sun into a new game's first photograph" {
+  set_time_limit(2m)
+  tab = open_behind()
   tab.click("Take photograph")
   wait(100ms)
   expect text_of(tab, "#film") == "6 of 6 left" and view_of(tab) == first_view
+}
+
+test "a tab that's behind carries a mixture or a hint into the new game" {
+  set_time_limit(2m)
+  is_hint = each(true, false)
+  tab = open_behind()
+  if is_hint { tab.click("Hint") } else { tab.type("Plates", "1") }
+  wait(100ms)
+  expect view_of(tab) == first_view
+  unveil_anyway(tab)
+  expect text_of(tab, "#score")
+    == if is_hint {
+      "8 of 10 shares right, with 0 photographs and 1 hint."
+    } else {
+      "6 of 10 shares right, with 0 photographs and 0 hints."
+    }
 }
 
 test "the game that follows a lost save starts afresh too" {

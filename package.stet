@@ -17,8 +17,13 @@ limits site
   // A game ends, or is thrown away, only by the ending's own buttons.
   only site/src/ending may use site/src/watch.unveil, site/src/watch.start_again
   // A control can't act on a finger that's scrolling the page.
-  only site/src/controls may use site/src/watch.move_sun, site/src/watch.mix, site/src/watch.aim_at
-  only site/src/controls may use site/src/study.expose
+  only site/src/controls may use site/src/moves.make
+  only site/src/moves may use site/src/viewpoint.move_sun, site/src/viewpoint.aim_at
+  only site/src/moves may use site/src/watch.mix, site/src/study.expose
+  // Nor can a view leave the light table over a move's result, or photograph a sky of its own.
+  only site/src/moves may use site/src/watch.photograph, site/src/watch.ask_for_hint
+  only site/src/moves may use site/src/viewpoint.look_back, site/src/viewpoint.show
+  only site/src/moves may use site/src/viewpoint.start_afresh
   // Whatever is painted is kept, to be painted again if the browser loses it.
   only site/src/canvas may use site/src/painting.paint
   only site/src/painting may use Canvas

@@ -1,7 +1,10 @@
 // The six exposures, each beside the same patch as the test cloud would show it.
+import ./darkroom
 import ./game { Photo, exposures }
+import ./hinting
 import ./light_table { StudyButton }
 import ./meter
+import ./moves
 import ./print { Print }
 import ./watch
 
@@ -27,7 +30,7 @@ pub view Album() {
       }
     </ol>
     <p id="candidates">
-      {candidates_text(watch.candidates.size)}
+      {candidates_text(hinting.candidates.size)}
       if not watch.game.notes.is_empty() {
         " " <span>{noted_text(watch.game.noted_candidates().size)}</span>
       }
@@ -51,9 +54,13 @@ fn noted_text(count: Int) -> Text {
 
 view Exposure(index: Size, photo: Photo) {
   live test_reading = photo.glow.reading(watch.game.test_cloud)
-  live prints = watch.prints.get(index) else none
+  live prints = darkroom.prints.get(index) else none
 
-  <button class="plain exposure" title="Show this on the sky" on.click={watch.look_back(photo)}>
+  <button
+    class="plain exposure"
+    title="Show this on the sky"
+    on.click={moves.press(:look_back(photo))}
+  >
     <span class="tag">"{index + 1}"</span>
     <Print id="hidden-{index + 1}" class="print" pixels={@prints?.hidden}/>
     <Print id="test-{index + 1}" class="print" pixels={@prints?.test}/>

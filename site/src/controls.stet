@@ -3,23 +3,15 @@
 import browser
 import vectors { vec2 }
 import ./dome { Point }
-import ./study
+import ./moves
 import ./touch { Move, Touch }
-import ./watch
 
 var finger = Touch.lifted
 var is_gliding = false
 
 pub fn ask(move: Move) { make(@finger.ask(move)) }
 
-fn make(move: Move?) {
-  match move else return {
-    :sun(height) => watch.move_sun(height)
-    :exposure(stops) => study.expose(stops)
-    :mix(mixture) => if mixture != watch.game.test_cloud { watch.mix(mixture) }
-    :aim(patch) => watch.aim_at(patch)
-  }
-}
+fn make(move: Move?) { moves.make(move else return) }
 
 // These hear touch events, since a slider goes on following a finger after its pointer is canceled.
 // The first that tells of a move is also the one by which Chromium decides whether to scroll.

@@ -4,8 +4,10 @@ import widgets/dialog
 import ./camera { SunSlider }
 import ./cloud { Cloud }
 import ./crystals { ShareRow }
+import ./moves
 import ./notes { MarkedNotes }
-import ./watch { Showing }
+import ./viewpoint { Showing }
+import ./watch
 
 pub view UnveilButton() {
   <button class="unveil" on.click={unveil()}>
@@ -96,7 +98,7 @@ pub view Explorer() {
     <h2>"Explore the whole sky"</h2>
     <div class="segmented" role="group" aria-label="Which cloud to show">
       for choice in Showing.all {
-        <button aria-pressed={choice == watch.showing} on.click={watch.show(choice)}>
+        <button aria-pressed={choice == viewpoint.showing} on.click={moves.press(:show(choice))}>
           {choice.label}
         </button>
       }

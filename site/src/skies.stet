@@ -2,25 +2,26 @@
 import worker
 import ./patch { SunHeight }
 import ./sky { Sky }
+import ./viewpoint
 import ./watch
 
 var traced = Map<SunHeight, Frozen<Sky>>()
 pub var has_failed = false
 
 // The sky at the height that the sun has been set to, once it's traced.
-pub live current = at(watch.sun)
+pub live current = at(viewpoint.sun)
 
 pub fn at(sun: SunHeight) -> Frozen<Sky>? { @traced.get(sun) }
 pub fn try_again() { @has_failed = false }
 
 fn is_on_screen(sun: SunHeight) -> Bool {
-  sun == watch.sun or watch.game.photos.any(photo => photo.sun == sun)
+  sun == viewpoint.sun or watch.game.photos.any(photo => photo.sun == sun)
 }
 
 live untraced = patch.sun_heights().filter(sun => not @traced.has(sun))
 
 // What's on the screen comes first, and then the heights that the sun is nearest to.
-live next = @untraced.min_by(sun => (not is_on_screen(sun), (sun - watch.sun).abs()))
+live next = @untraced.min_by(sun => (not is_on_screen(sun), (sun - viewpoint.sun).abs()))
 
 task trace_next {
   run while not @has_failed

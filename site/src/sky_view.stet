@@ -5,20 +5,24 @@ import ./canvas { KeptCanvas }
 import ./chart { Border, Chart, HintRing, MirrorOutline, Name, Viewfinder }
 import ./cloud { Cloud }
 import ./controls
+import ./darkroom
 import ./dome
 import ./halos
+import ./hinting
 import ./layer
+import ./moves
 import ./painting { Inset, Picture }
 import ./patch { Patch, SunHeight }
 import ./skies
 import ./touch
+import ./viewpoint
 import ./watch
 
 pub view SkyView() {
   var is_pressed = false
   var shows_names = true
 
-  live insets = Frozen.of(insets_at(watch.sun))
+  live insets = Frozen.of(insets_at(viewpoint.sun))
   live picture = skies.current.map(sky => Picture.sky(sky, watch.game.test_cloud, @insets))
 
   // A finger aims only when it's lifted, so that it can still scroll the page.
@@ -51,12 +55,12 @@ pub view SkyView() {
       @is_pressed = false
     }
     on.pointercancel={@is_pressed = false}
-    on.keydown.left.prevent={controls.ask(:aim(watch.aim.turned(-1, 0)))}
-    on.keydown.right.prevent={controls.ask(:aim(watch.aim.turned(1, 0)))}
-    on.keydown.up.prevent={controls.ask(:aim(watch.aim.turned(0, 1)))}
-    on.keydown.down.prevent={controls.ask(:aim(watch.aim.turned(0, -1)))}
+    on.keydown.left.prevent={controls.ask(:aim(viewpoint.aim.turned(-1, 0)))}
+    on.keydown.right.prevent={controls.ask(:aim(viewpoint.aim.turned(1, 0)))}
+    on.keydown.up.prevent={controls.ask(:aim(viewpoint.aim.turned(0, 1)))}
+    on.keydown.down.prevent={controls.ask(:aim(viewpoint.aim.turned(0, -1)))}
     // A held Enter may have begun on a button that has since handed the focus to the dome.
-    on.keydown.enter={if not event.repeat { watch.photograph() }}
+    on.keydown.enter={if not event.repeat { moves.press(:shutter) }}
   >
     <div class="skies">
       <KeptCanvas id="dome" class="test-sky" side={layer.height} picture={@picture}/>
@@ -64,13 +68,13 @@ pub view SkyView() {
     </div>
     <Chart>
       if @shows_names and skies.current is not none { <Names/> }
-      for index, patch in watch.game.mirror_images(watch.sun) key index {
+      for index, patch in watch.game.mirror_images(viewpoint.sun) key index {
         <MirrorOutline patch={patch}/>
       }
-      if watch.hinted_patch is some(patch) { <HintRing patch={patch}/> }
-      if not watch.game.is_unveiled { <Viewfinder patch={watch.aim}/> }
+      if hinting.patch is some(patch) { <HintRing patch={patch}/> }
+      if not watch.game.is_unveiled { <Viewfinder patch={viewpoint.aim}/> }
       for index, photo in watch.game.photos key index {
-        if photo.sun == watch.sun { <Border patch={photo.patch} number={index + 1}/> }
+        if photo.sun == viewpoint.sun { <Border patch={photo.patch} number={index + 1}/> }
       }
     </Chart>
     if skies.current is none { <Progress/> }
@@ -83,9 +87,9 @@ pub view SkyView() {
 
 // A halo is named only if a cloud that's showing has the crystals for it.
 view Names() {
-  for halo in halos.named_at(watch.sun) {
-    if watch.clouds_showing.any(cloud => cloud.shares(halo.kind) > 0) {
-      <Name halo={halo} sun={watch.sun} half={halo.only_half(watch.clouds_showing)}/>
+  for halo in halos.named_at(viewpoint.sun) {
+    if viewpoint.clouds_showing.any(cloud => cloud.shares(halo.kind) > 0) {
+      <Name halo={halo} sun={viewpoint.sun} half={halo.only_half(viewpoint.clouds_showing)}/>
     }
   }
 }
@@ -100,7 +104,7 @@ fn insets_at(sun: SunHeight) -> List<Inset> {
   if watch.game.is_unveiled { return insets }
 
   for index, photo in watch.game.photos {
-    if photo.sun == sun and watch.prints[index] is some(prints) {
+    if photo.sun == sun and darkroom.prints[index] is some(prints) {
       insets.push(Inset { print: prints.hidden, patch: photo.patch })
     }
   }
@@ -113,20 +117,20 @@ fn insets_at(sun: SunHeight) -> List<Inset> {
 view Unveiled(answer: Cloud) {
   live picture = skies.current.map(sky => Picture.sky(sky, answer, Frozen.of([])))
 
-  sun = dome.project(dome.direction(0.0, F64(watch.sun)))
+  sun = dome.project(dome.direction(0.0, F64(viewpoint.sun)))
   from_top = (sun.y + 1.0) * 50.0
 
   <KeptCanvas
     id="unveiled"
-    class="shows-{watch.showing.name}"
+    class="shows-{viewpoint.showing.name}"
     style.--sun="{from_top}%"
     side={layer.height}
     picture={@picture}
   />
 
   // The rim stays here, unseen, under the other choices. Drawn afresh, it would start again.
-  <div class="rim shows-{watch.showing.name}" style.--sun="{from_top}%"></div>
-  if watch.showing == :halves { <div class="seam"></div> }
+  <div class="rim shows-{viewpoint.showing.name}" style.--sun="{from_top}%"></div>
+  if viewpoint.showing == :halves { <div class="seam"></div> }
 }
 
 // Says whose sky this is.
@@ -134,12 +138,12 @@ view Captions() {
   <div class="captions">
     if not watch.game.is_unveiled {
       <p><b>"Your test cloud"</b> <small>"makes this sky"</small></p>
-      if watch.game.photos.any(photo => photo.sun == watch.sun) {
+      if watch.game.photos.any(photo => photo.sun == viewpoint.sun) {
         <p><b>"The hidden cloud"</b> <small>"shows in solid circles"</small></p>
       }
     } else {
-      if watch.showing != :test { <p><b>"The hidden cloud"</b></p> }
-      if watch.showing != :hidden { <p><b>"Your test cloud"</b></p> }
+      if viewpoint.showing != :test { <p><b>"The hidden cloud"</b></p> }
+      if viewpoint.showing != :hidden { <p><b>"Your test cloud"</b></p> }
     }
   </div>
 }
@@ -154,7 +158,7 @@ view Progress() {
       </button>
     } else {
       <span class="spinner"></span>
-      <p>"Tracing light with the sun at {watch.sun}°…"</p>
+      <p>"Tracing light with the sun at {viewpoint.sun}°…"</p>
     }
   </div>
 }

@@ -1,6 +1,7 @@
 // The state of the light table, which is this tab's own and is never saved.
 import browser
 import ./cloud { Cloud, Kind }
+import ./darkroom
 import ./film { Pixels, Stops }
 import ./lens { WideNegative }
 import ./skies
@@ -26,7 +27,7 @@ pub var shows_test = false
 pub live photo = watch.game.photos.get(try @studied)
 pub live is_open = @photo is not none
 
-live negative = watch.negatives.get(try @studied) else none
+live negative = darkroom.negatives.get(try @studied) else none
 
 // Cutting a wide negative is slow, so these steps keep it from happening whenever the test cloud
 // changes. Its sky is the photograph's own, wherever the sun is now.

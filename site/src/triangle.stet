@@ -3,6 +3,7 @@ import vectors { vec2 }
 import ./cloud { Cloud, Kind }
 import ./controls
 import ./dome { Point }
+import ./hinting
 import ./touch
 import ./watch
 
@@ -63,7 +64,7 @@ view Dot(mixture: Cloud) {
 
   <circle
     class="dot"
-    class.ruled-out={watch.is_hinting and not watch.leading.has(mixture)}
+    class.ruled-out={hinting.is_on and not hinting.leading.has(mixture)}
     class.hollow={watch.game.notes_against(mixture) > 0}
     cx={place.x}
     cy={place.y}

@@ -1,9 +1,9 @@
 // The lines and marks that are drawn over the sky.
 import vectors { vec2 }
 import ./dome { Circle, Point }
-import ./halos { Half, Halo }
+import ./halos { Name }
 import ./forest
-import ./patch { Patch, SunHeight }
+import ./patch { Patch }
 
 // The dome's radius, in the drawing's units.
 const scale = 350.0
@@ -37,45 +37,13 @@ pub view Viewfinder(patch: Patch) {
 }
 
 // A halo's name, in the color of the crystals that make it, on a short line from the halo.
-// If it has to keep to one half of the dome, it may go to the halo's mirror image.
-pub view Name(halo: Halo, sun: SunHeight, half: Half?) {
-  usual = dome.project(halo.place(sun))
-  is_mirrored = (half == some(:left) and usual.x > 0.0) or (half == some(:right) and usual.x < 0.0)
-  offset = if half is none { offset_of(halo, sun) } else { offset_in_half(halo, sun, is_mirrored) }
-  mirror = vec2(if is_mirrored { -1.0 } else { 1.0 }, 1.0)
-  (from, to) = (usual * mirror, (usual + offset) * mirror)
+pub view HaloName(name: Name) {
+  (from, to) = (name.from * scale, name.to * scale)
 
-  <g class="name kind-{halo.kind.name}">
-    <path d="M {from.x * scale} {from.y * scale} L {to.x * scale} {to.y * scale}"/>
-    <Note at={to + vec2(0.0, 0.025 * offset.y.sign())}>{halo.title}</Note>
+  <g class="name kind-{name.halo.kind.name}">
+    <path d="M {from.x} {from.y} L {to.x} {to.y}"/>
+    <Note at={name.words_at}>{name.halo.title}</Note>
   </g>
-}
-
-// Each name goes toward dark sky, and away from the others.
-fn offset_of(halo: Halo, sun: SunHeight) -> Point {
-  match halo {
-    :small_ring => vec2(-0.1, -0.03)
-    :large_ring => vec2(0.04, -0.07)
-    :sundog => vec2(-0.09, 0.05)
-    :far_sundog => vec2(-0.05, -0.07)
-    :parhelic_circle => if sun > 30 { vec2(0.08, -0.07) } else { vec2(-0.17, 0.02) }
-    :circumzenithal => vec2(0.0, -0.11)
-    :upper_tangent | :circumhorizontal => vec2(0.0, 0.06)
-    :circumscribed => vec2(0.0, 0.1)
-    :supralateral => vec2(0.04, -0.09)
-    :infralateral => vec2(-0.02, 0.08)
-  }
-}
-
-// The usual offset would put these on other words, or over the seam.
-fn offset_in_half(halo: Halo, sun: SunHeight, is_mirrored: Bool) -> Point {
-  match halo {
-    :large_ring | :supralateral if is_mirrored and sun <= 15 => vec2(0.0, 0.07)
-    :far_sundog if is_mirrored and 25 <= sun <= 40 => vec2(-0.1, 0.05)
-    :parhelic_circle if sun == 30 => vec2(-0.17, 0.005)
-    :parhelic_circle if sun >= 60 => vec2(0.11, -0.07)
-    else => offset_of(halo, sun)
-  }
 }
 
 pub view HintRing(patch: Patch) {

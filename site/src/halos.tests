@@ -1,4 +1,3 @@
-import ./dome { Point }
 import ./layer
 import ./tracer
 

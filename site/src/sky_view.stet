@@ -2,7 +2,7 @@
 // hidden cloud laid over it.
 import vectors { vec2 }
 import ./canvas { KeptCanvas }
-import ./chart { Border, Chart, HintRing, MirrorOutline, Name, Viewfinder }
+import ./chart { Border, Chart, HaloName, HintRing, MirrorOutline, Viewfinder }
 import ./cloud { Cloud }
 import ./controls
 import ./darkroom
@@ -85,13 +85,8 @@ pub view SkyView() {
   </label>
 }
 
-// A halo is named only if a cloud that's showing has the crystals for it.
 view Names() {
-  for halo in halos.named_at(viewpoint.sun) {
-    if viewpoint.clouds_showing.any(cloud => cloud.shares(halo.kind) > 0) {
-      <Name halo={halo} sun={viewpoint.sun} half={halo.only_half(viewpoint.clouds_showing)}/>
-    }
-  }
+  for name in halos.names(viewpoint.sun, viewpoint.halves) { <HaloName name={name}/> }
 }
 
 fn aim(event: PointerEvent) {

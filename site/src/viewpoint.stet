@@ -1,7 +1,7 @@
 // What this tab is looking at: the sun's height, the camera's aim, and whose sky is on the dome.
 // None of it is saved.
-import ./cloud { Cloud }
 import ./game { Photo }
+import ./halos { Halves }
 import ./patch { Patch, SunHeight }
 import ./watch
 
@@ -23,10 +23,10 @@ pub table Showing | label: Str {
 
 pub var showing = Showing.hidden
 
-pub live clouds_showing: List<Cloud> = match (watch.game.answer(), @showing) {
-  (some(answer), :hidden) => [answer]
-  (some(answer), :halves) => [answer, watch.game.test_cloud]
-  else => [watch.game.test_cloud]
+pub live halves = match (watch.game.answer(), @showing) {
+  (some(answer), :hidden) => Halves { left: answer, right: answer }
+  (some(answer), :halves) => Halves { left: answer, right: watch.game.test_cloud }
+  else => Halves { left: watch.game.test_cloud, right: watch.game.test_cloud }
 }
 
 pub fn move_sun(height: Int) { @sun = SunHeight.of(height) else return }

@@ -7,6 +7,8 @@ import ./moves
 import ./touch { Move, Touch }
 
 var finger = Touch.lifted
+
+// Whether the page is still moving from the last swipe.
 var is_gliding = false
 
 pub fn ask(move: Move) { make(@finger.ask(move)) }
@@ -19,27 +21,26 @@ task follow_finger {
   document.on_touchstart(event => land(event), passive: true)
   document.on_touchmove(event => make(@finger.slide(place_of(event))), passive: true)
   document.on_touchend(event => if event.touches.is_empty() { lift(event) })
-  document.on_touchcancel(_ => @finger = :lifted)
-  document.on_pointercancel(_ => if @finger is not :lifted { @finger = :scrolling })
+  document.on_touchcancel(_ => @finger.abandon())
+  document.on_pointercancel(_ => @finger.give_way())
   document.on_scroll(_ => if @finger is :scrolling { @is_gliding = true })
   document.on_scrollend(_ => @is_gliding = false)
 
   // A touch's end isn't heard if what it began on has gone. That mustn't stop the mouse or the
   // keys.
-  document.on_keydown(_ => @finger = :lifted, capture: true)
+  document.on_keydown(_ => @finger.abandon(), capture: true)
   document.on_pointerdown(
-    event => if event.pointer_type == "mouse" { @finger = :lifted },
+    event => if event.pointer_type == "mouse" { @finger.abandon() },
     capture: true,
   )
 }
 
 fn land(event: TouchEvent) {
   if event.touches.size == 1 {
-    @finger = :undecided(place_of(event), not @is_gliding, none)
+    @finger.land(place_of(event), @is_gliding)
     @is_gliding = false
-  } else if @finger is not :dragging {
-    // Two fingers pan and zoom.
-    @finger = :scrolling
+  } else {
+    @finger.add_finger()
   }
 }
 

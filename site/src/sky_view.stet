@@ -13,22 +13,17 @@ import ./layer
 import ./moves
 import ./painting { Inset, Picture }
 import ./patch { Patch, SunHeight }
+import ./pointer
 import ./skies
-import ./touch
 import ./viewpoint
 import ./watch
 
 pub view SkyView() {
-  var is_pressed = false
   var shows_names = true
 
+  live press = pointer.follow(:dome, on.point: aim(value))
   live insets = Frozen.of(insets_at(viewpoint.sun))
   live picture = skies.current.map(sky => Picture.sky(sky, watch.game.test_cloud, @insets))
-
-  // A finger aims only when it's lifted, so that it can still scroll the page.
-  fn follow(event: PointerEvent) {
-    if @is_pressed and not touch.can_scroll(event) { aim(event) }
-  }
 
   <Captions/>
   <div
@@ -45,16 +40,10 @@ pub view SkyView() {
       }
     }
     tabindex="0"
-    on.pointerdown={
-      @is_pressed = event.button == 0
-      follow(event)
-    }
-    on.pointermove={follow(event)}
-    on.pointerup={
-      if @is_pressed { aim(event) }
-      @is_pressed = false
-    }
-    on.pointercancel={@is_pressed = false}
+    on.pointerdown={@press.land(event)}
+    on.pointermove={@press.move(event)}
+    on.pointerup={@press.lift(event)}
+    on.pointercancel={@press.cancel()}
     on.keydown.left.prevent={controls.ask(:aim(viewpoint.aim.turned(-1, 0)))}
     on.keydown.right.prevent={controls.ask(:aim(viewpoint.aim.turned(1, 0)))}
     on.keydown.up.prevent={controls.ask(:aim(viewpoint.aim.turned(0, 1)))}

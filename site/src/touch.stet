@@ -1,4 +1,5 @@
-// Tells a finger that sets a control from one that scrolls the page.
+// Tells a finger that sets a control from one that scrolls the page. Every change to a touch is
+// one of the methods here, so their claims cover them all. controls.stet only says which to call.
 import ./cloud { Cloud }
 import ./dome { Point }
 import ./patch { Patch }
@@ -10,11 +11,36 @@ pub type Move = sun(Int) | exposure(Int) | mix(Cloud) | aim(Patch)
 // A finger that lands on a gliding page is there to stop it, and can't tap.
 pub type Touch = lifted | undecided(from: Point, can_tap: Bool, held: Move?) | dragging | scrolling
 
-// Such a pointer lands before its touch begins, which is too soon for a control to ask for a move.
-pub fn can_scroll(pointer: PointerEvent) -> Bool { pointer.touch or pointer.pen }
-
 // A finger hasn't started in any direction until it's gone this many pixels.
 const wobble = 8.0
+
+// The only finger on the screen starts a new touch, whatever became of the last.
+pub fn Touch.land(edit self, at: Point, is_gliding: Bool) {
+  claim identical(self, Touch.undecided(at, not is_gliding, none))
+
+  self = :undecided(at, not is_gliding, none)
+}
+
+// Two fingers pan and zoom, unless the first is already dragging.
+pub fn Touch.add_finger(edit self) {
+  claim if old self is :dragging { self is :dragging } else { self is :scrolling }
+
+  if self is not :dragging { self = :scrolling }
+}
+
+// The browser has taken the finger over, even if it was dragging.
+pub fn Touch.give_way(edit self) {
+  claim if old self is :lifted { self is :lifted } else { self is :scrolling }
+
+  if self is not :lifted { self = :scrolling }
+}
+
+// Ends a touch without making the move that it held.
+pub fn Touch.abandon(edit self) {
+  claim self is :lifted
+
+  self = :lifted
+}
 
 // This and the next two return the move that's to be made now.
 pub fn Touch.ask(edit self, move: Move) -> Move? {

@@ -4,7 +4,7 @@ import ./cloud { Cloud, Kind }
 import ./controls
 import ./dome { Point }
 import ./hinting
-import ./touch
+import ./pointer
 import ./watch
 
 const width = 280.0
@@ -30,7 +30,7 @@ fn pick(event: PointerEvent) {
 
 // The slider above does the same job for a keyboard.
 pub view Triangle() {
-  var is_pressed = false
+  live press = pointer.follow(:triangle, on.point: pick(value))
 
   chosen = place_of(watch.game.test_cloud)
 
@@ -39,16 +39,10 @@ pub view Triangle() {
     viewBox="0 0 {width} {height}"
     role="img"
     aria-label="A map of all the mixtures"
-    on.pointerdown={
-      @is_pressed = event.button == 0
-      if @is_pressed and not touch.can_scroll(event) { pick(event) }
-    }
-    on.pointermove={if @is_pressed { pick(event) }}
-    on.pointerup={
-      if @is_pressed and touch.can_scroll(event) { pick(event) }
-      @is_pressed = false
-    }
-    on.pointercancel={@is_pressed = false}
+    on.pointerdown={@press.land(event)}
+    on.pointermove={@press.move(event)}
+    on.pointerup={@press.lift(event)}
+    on.pointercancel={@press.cancel()}
   >
     for index, mixture in cloud.all_clouds() key index { <Dot mixture={mixture}/> }
     <circle class="chosen" cx={chosen.x} cy={chosen.y} r="8.5"/>

@@ -87,7 +87,7 @@ canvas { background: var(--night) }
   color: var(--muted-foreground);
 }
 
-.notes, .unused small {
+.readings, .unused small {
   display: grid;
   gap: 0.1rem;
   padding-left: 0.3rem;
@@ -139,7 +139,7 @@ i {
 
 @container (width < 17.5rem) {
   /* The meters go under the prints. */
-  .notes, .unused small { grid-column: 1 / -1 }
+  .readings, .unused small { grid-column: 1 / -1 }
   .headings span:last-child { display: none }
   .study { top: 1rem }
 }

@@ -64,7 +64,7 @@ view Exposure(index: Size, photo: Photo) {
     <span class="tag">"{index + 1}"</span>
     <Print id="hidden-{index + 1}" class="print" pixels={@prints?.hidden}/>
     <Print id="test-{index + 1}" class="print" pixels={@prints?.test}/>
-    <span class="notes">
+    <span class="readings">
       <small class="when">"Sun at {photo.sun}°"</small>
       <Meter label="Hidden" reading={photo.reading}/>
       <Meter label="Test" reading={@test_reading}/>

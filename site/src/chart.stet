@@ -16,11 +16,11 @@ pub view Chart(children: view()) {
     <circle class="horizon" r={scale}/>
     <Ring class="grid" circle={dome.ring_around(dome.direction(0.0, 90.0), 30.0)}/>
     <Ring class="grid" circle={dome.ring_around(dome.direction(0.0, 90.0), 60.0)}/>
-    <Note at={dome.project(dome.direction(0.0, 90.0))} class="place">"overhead"</Note>
-    <Note at={dome.project(dome.direction(135.0, 30.0))} class="place">"30°"</Note>
-    <Note at={dome.project(dome.direction(135.0, 60.0))} class="place">"60°"</Note>
-    <Note at={vec2(0.0, -1.03)} class="place outside">"horizon behind you"</Note>
-    <Note at={vec2(0.0, 1.035)} class="place outside">"horizon ahead"</Note>
+    <Label at={dome.project(dome.direction(0.0, 90.0))} class="place">"overhead"</Label>
+    <Label at={dome.project(dome.direction(135.0, 30.0))} class="place">"30°"</Label>
+    <Label at={dome.project(dome.direction(135.0, 60.0))} class="place">"60°"</Label>
+    <Label at={vec2(0.0, -1.03)} class="place outside">"horizon behind you"</Label>
+    <Label at={vec2(0.0, 1.035)} class="place outside">"horizon ahead"</Label>
     children()
   </svg>
 }
@@ -42,7 +42,7 @@ pub view HaloName(name: Name) {
 
   <g class="name kind-{name.halo.kind.name}">
     <path d="M {from.x} {from.y} L {to.x} {to.y}"/>
-    <Note at={name.words_at}>{name.halo.title}</Note>
+    <Label at={name.words_at}>{name.halo.title}</Label>
   </g>
 }
 
@@ -59,7 +59,7 @@ pub view Border(patch: Patch, number: Int) {
 
   <Ring class="border" circle={circle}/>
   <Ring class="tag" circle={Circle { center: corner, radius: 0.028 }}/>
-  <Note at={corner} class="number">"{number}"</Note>
+  <Label at={corner} class="number">"{number}"</Label>
 }
 
 // A photograph's mirror image, where another would show nothing new.
@@ -69,6 +69,6 @@ view Ring(circle: Circle, ...circle) {
   <circle cx={circle.center.x * scale} cy={circle.center.y * scale} r={circle.radius * scale} .../>
 }
 
-view Note(at: Point, children: view(), ...text) {
+view Label(at: Point, children: view(), ...text) {
   <text x={at.x * scale} y={at.y * scale} ...>children()</text>
 }

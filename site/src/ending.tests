@@ -249,6 +249,6 @@ test "all that the dome and the album say is still so at the ending" {
   for _ in 0..photos { shoot(tab, 0.0, 44.0) }
   mix(tab, 10, 0)
   unveil_anyway(tab)
-  expect text_of(tab, ":is(.stage, .album) :is(p, small):not(.notes *)") == words
+  expect text_of(tab, ":is(.stage, .album) :is(p, small):not(.readings *)") == words
   expect tab.name_of(css("#sky")) == "The sky."
 }

@@ -3,6 +3,7 @@ import vectors { vec2 }
 import ./dome { Point }
 import ./film { Light, Pixels }
 import ./layer { Layer }
+import ./optics { Color }
 import ./patch { Patch, SunHeight }
 import ./sky { Sky }
 
@@ -38,10 +39,7 @@ pub fn WideNegative.new(sky: Sky, patch: Patch) -> WideNegative {
 }
 
 fn crop(sky: Light, patch: Patch) -> Light {
-  points = points_of(patch, size)
-  each_layer(sky, levels => {
-    layer.paint(pixel => layer.color_at(levels, points[pixel]), pixel_count: points.size)
-  })
+  light_at(sky, points_of(patch, size), (color, _) => color)
 }
 
 // The ground gives no light, so it's black at every exposure. The sky fades into it over its last
@@ -50,9 +48,14 @@ fn crop_wide(sky: Light, patch: Patch) -> Light {
   points = points_of(patch, wide_size)
   pixel_width = 2.0 * patch.circle().radius / F64(size)
   sky_parts = points.map(point => ((1.0 - point.length()) / pixel_width).clamp(0.0, 1.0))
+  light_at(sky, points, (color, pixel) => color * sky_parts[pixel])
+}
+
+// A picture with a pixel for each point of the dome. `shade` is given each pixel's color and index.
+fn light_at(sky: Light, points: [Point], shade: fn(Color, Int) -> Color) -> Light {
   each_layer(sky, levels => {
     layer.paint(
-      pixel => layer.color_at(levels, points[pixel]) * sky_parts[pixel],
+      pixel => shade(layer.color_at(levels, points[pixel]), pixel),
       pixel_count: points.size,
     )
   })

@@ -8,18 +8,20 @@ import ./lens
 import ./patch { Patch }
 import ./sky { Sky }
 
-// A photograph, and the patch of sky that it was cut from.
-pub data Inset { print: Pixels, patch: Patch }
+// A photograph that lies on the dome, over the patch of sky that it was cut from.
+pub data Overlay { print: Pixels, patch: Patch }
 
 // A sky has too many pixels to copy and compare, so it's developed only as it's painted.
-pub type Picture = print(Pixels) | sky(sky: Frozen<Sky>, cloud: Cloud, insets: Frozen<List<Inset>>)
+pub type Picture =
+  | print(Pixels)
+  | sky(sky: Frozen<Sky>, cloud: Cloud, overlays: Frozen<List<Overlay>>)
 
 pub fn paint(id: HtmlName, picture: Picture) {
   canvas = document.element("#{id}").as<HTMLCanvasElement>() else panic("that isn't a canvas")
   pen = canvas.get_context("2d") else panic("a canvas of ours has no other kind of context")
   image = match picture {
     :print(pixels) => image_of(pixels, canvas.width)
-    :sky(sky, cloud, insets) => dome_of(sky.light.develop(cloud), insets.value)
+    :sky(sky, cloud, overlays) => dome_of(sky.light.develop(cloud), overlays.value)
   }
 
   pen.draw_image(image, 0, 0)
@@ -34,10 +36,10 @@ fn blank_image(width: Int, height: Int) -> CanvasRenderingContext2D {
   image.get_context("2d", will_read_frequently: true) else panic("a new canvas has a 2D context")
 }
 
-fn dome_of(half: Pixels, insets: [Inset]) -> HTMLCanvasElement {
+fn dome_of(half: Pixels, overlays: [Overlay]) -> HTMLCanvasElement {
   pen = blank_image(layer.height, layer.height)
   draw_sky(pen, half)
-  for inset in insets { draw_print(pen, inset.print, inset.patch) }
+  for overlay in overlays { draw_print(pen, overlay.print, overlay.patch) }
   pen.canvas
 }
 

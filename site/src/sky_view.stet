@@ -11,7 +11,7 @@ import ./halos
 import ./hinting
 import ./layer
 import ./moves
-import ./painting { Inset, Picture }
+import ./painting { Overlay, Picture }
 import ./patch { Patch, SunHeight }
 import ./pointer
 import ./skies
@@ -22,8 +22,8 @@ pub view SkyView() {
   var shows_names = true
 
   live press = pointer.follow(:dome, on.point: aim(value))
-  live insets = Frozen.of(insets_at(viewpoint.sun))
-  live picture = skies.current.map(sky => Picture.sky(sky, watch.game.test_cloud, @insets))
+  live overlays = Frozen.of(overlays_at(viewpoint.sun))
+  live picture = skies.current.map(sky => Picture.sky(sky, watch.game.test_cloud, @overlays))
 
   <Captions/>
   <div
@@ -83,17 +83,17 @@ fn aim(event: PointerEvent) {
   controls.ask(:aim(Patch.near(point)))
 }
 
-fn insets_at(sun: SunHeight) -> List<Inset> {
-  var insets = List<Inset>()
-  if watch.game.is_unveiled { return insets }
+fn overlays_at(sun: SunHeight) -> List<Overlay> {
+  var overlays = List<Overlay>()
+  if watch.game.is_unveiled { return overlays }
 
   for index, photo in watch.game.photos {
     if photo.sun == sun and darkroom.prints[index] is some(prints) {
-      insets.push(Inset { print: prints.hidden, patch: photo.patch })
+      overlays.push(Overlay { print: prints.hidden, patch: photo.patch })
     }
   }
 
-  insets
+  overlays
 }
 
 // The hidden cloud's whole sky lies over the test cloud's. The style sheet opens it out from the

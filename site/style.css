@@ -7,6 +7,7 @@
   --night: #080f1f;
   --panel: #111b31;
   --line: #ffffff1c;
+  --frost: #f2f6ff;
   --gold: #f3c969;
   --plates: #7fd8ee;
   --columns: #f7a28b;
@@ -53,6 +54,12 @@ h2 {
 }
 
 p { margin: 0 }
+
+/* :where leaves the last word to those two parts' own sheets. */
+:where(.album, #light-table) small {
+  color: var(--muted-foreground);
+  font: 0.75rem / 1.25 var(--font-sans);
+}
 
 input[type=range] { touch-action: pan-y pinch-zoom }
 
@@ -107,7 +114,9 @@ input[type=range] { touch-action: pan-y pinch-zoom }
   .stage { --dome-width: 100%; position: relative; top: 0; grid-area: auto; order: -1; width: 100%; margin: 0 }
 }
 
-/* Large text leaves a phone less room than the narrowest has at the usual size, so its rows wrap. */
+/* Large text on a phone. At the usual size, even a phone of 320 pixels leaves the page 18.5rem, so
+   only larger text brings it under this width, and then its rows wrap. A query can't read a variable,
+   so each sheet with such rows repeats this one. Change them together. */
 @container (width < 17.5rem) {
   .panel { grid-template-columns: minmax(0, 1fr) }
 }

@@ -11,11 +11,6 @@ h2 {
   padding-inline: 0.5rem;
 }
 
-small {
-  color: var(--muted-foreground);
-  font: 0.75rem / 1.25 var(--font-sans);
-}
-
 ol, li {
   margin: 0;
   padding: 0;
@@ -64,7 +59,7 @@ li { position: relative }
   left: 0.3rem;
   width: 1.15rem;
   border-radius: 50%;
-  background: #f2f6ff;
+  background: var(--frost);
   color: var(--night);
   font-size: 0.75rem;
   font-weight: 700;
@@ -137,8 +132,8 @@ i {
   .lit { background: ButtonText }
 }
 
+/* With large text on a phone (see style.css), the meters go under the prints. */
 @container (width < 17.5rem) {
-  /* The meters go under the prints. */
   .readings, .unused small { grid-column: 1 / -1 }
   .headings span:last-child { display: none }
   .study { top: 1rem }

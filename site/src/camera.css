@@ -28,6 +28,7 @@ output {
 .hint { color: var(--match) }
 .warning { color: var(--gold) }
 
+/* With large text on a phone (see style.css), the buttons wrap. */
 @container (width < 17.5rem) {
   .buttons { flex-wrap: wrap }
   .buttons button { flex: auto; white-space: normal }

@@ -48,7 +48,7 @@ text {
   stroke-dasharray: 4 5;
 }
 
-.tag { fill: #f2f6ff }
+.tag { fill: var(--frost) }
 
 .number {
   fill: var(--night);

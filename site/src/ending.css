@@ -29,6 +29,7 @@ b { color: var(--foreground) }
 .segmented { width: 100% }
 .segmented button { flex: auto }
 
+/* With large text on a phone (see style.css), the buttons' words and the recipes wrap. */
 @container (width < 17.5rem) {
   .unveil { padding-block: 0.4rem; white-space: normal }
   figcaption { flex-direction: column }

@@ -17,11 +17,6 @@ header {
 
 h2 { display: grid }
 
-small {
-  color: var(--muted-foreground);
-  font: 0.75rem / 1.25 var(--font-sans);
-}
-
 p { grid-column: 1 / -1; text-align: center }
 
 figure { margin: 0 }
@@ -61,7 +56,7 @@ figcaption small { margin-block: -1rem; line-height: 1; text-align: left }
 #ring {
   position: absolute;
   inset: calc(25% - 0.5px);
-  border: 1px solid #f2f6ff;
+  border: 1px solid var(--frost);
   border-radius: 50%;
   box-shadow: 0 0 0 1px #0a153080, inset 0 0 0 1px #0a153080;
   pointer-events: none;
@@ -132,6 +127,7 @@ li {
   .mount { width: 100% }
 }
 
+/* With large text on a phone (see style.css), the header, the slider and the caption wrap. */
 @container (width < 17.5rem) {
   #light-table, #viewer { grid-template-columns: minmax(0, 1fr) }
   header, label { flex-wrap: wrap }

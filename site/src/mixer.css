@@ -23,6 +23,7 @@ b {
   line-height: 1.1;
 }
 
+/* With large text on a phone (see style.css), the kinds share the row evenly. */
 @container (width < 17.5rem) {
   .kinds { gap: 0.5rem; align-items: start }
   li { flex: 1; text-align: center }

@@ -55,7 +55,7 @@
   background: radial-gradient(
     var(--around-sun),
     transparent calc(var(--reach) - 1.5px),
-    #f2f6ff calc(var(--reach) - 0.5px) calc(var(--reach) + 0.5px),
+    var(--frost) calc(var(--reach) - 0.5px) calc(var(--reach) + 0.5px),
     transparent calc(var(--reach) + 1.5px)
   );
 }

@@ -49,6 +49,7 @@ text {
   .chosen { stroke: CanvasText }
 }
 
+/* With large text on a phone (see style.css), the triangle shrinks to its panel. */
 @container (width < 17.5rem) {
   svg { max-width: 100% }
 }

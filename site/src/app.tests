@@ -1,10 +1,25 @@
 import test_tabs { BrowserTab, css, open_tab, wait }
 import ./playing {
   brightness, mix, open_game, open_page, open_touch_screen, place_of, set_sun, text_of,
-  unveil_anyway,
+  unveil_anyway, unveil_button,
 }
 
 with test_tabs
+
+test "the first game in README.md plays as it's told" {
+  set_time_limit(2m)
+  tab = open_game(1, 7, 2)
+  tab.click("Hint")
+  expect text_of(tab, "#aim") == "22° right, 32° up"
+  tab.click("Take photograph")
+  expect text_of(tab, "#film") == "5 of 6 left" and text_of(tab, ".verdict") == "Test is too bright"
+  expect tab.name_of(css(".meter:nth-child(2)")) == "Hidden: 4 of 8 bars"
+  expect tab.name_of(css(".meter:nth-child(3)")) == "Test: 5 of 8 bars"
+  mix(tab, 2, 6)
+  expect text_of(tab, ".verdict") == "Meters agree"
+  tab.click(unveil_button)
+  expect text_of(tab, "#score") == "9 of 10 shares right, with 1 photograph and 1 hint."
+}
 
 test "the page says that it's tracing until the sky is ready" {
   tab = open_tab("/")
